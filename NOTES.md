@@ -1,0 +1,16 @@
+# Notes
+
+## Open questions about the spec
+- **What is "passing a bell"?** Here a tower stands on a square, and rings each time that the walker
+  steps onto it. The walker may turn back there, as anywhere else.
+- **How many times is "several"?** Here it's at least three, and more in the larger towns.
+
+## Rules that must always hold
+1. The key never goes through a wall, or passes a gate at the wrong hour.
+2. The key's step count is the true minimum: no reader can write in with a shorter walk.
+3. Nobody can cross a printed town without ringing a bell.
+4. The shortest walk doubles back several times.
+5. The pictures show the town and the walk that were solved, and where day and night share an
+   alley, neither hides the other.
+6. I can tell sun gates from moon gates in a black and white newspaper.
+7. The same seed gives me the same town, so next week's key fits this week's puzzle.
