@@ -1,0 +1,86 @@
+// The map of a town: a grid of squares, what lies between them, and where the bell towers stand.
+
+pub const max_side = 12
+
+pub type Side = Int where 1 <= it <= max_side
+pub type Coordinate = Int where 0 <= it < max_side
+
+// A square of the town. Row 0 is in the north, and column 0 is in the west.
+pub data Place { column: Coordinate, row: Coordinate }
+
+// What lies between two squares.
+pub type Way = wall | open | sun_gate | moon_gate
+
+// A square owns the ways to its east and its south, so each way is stored once.
+pub data Square { east: Way = :wall, south: Way = :wall, has_bell: Bool = false }
+
+pub type Town {
+  pub readonly side: Side,
+  pub readonly entrance: Place,
+  pub readonly exit: Place,
+  pub readonly squares: [[Square; max_side]; max_side],
+}
+
+// Returns a town with no bells, and a wall between every two squares.
+pub fn Town.new(side: Side, entrance: Place, exit: Place) -> Town {
+  require entrance.is_within(side) and exit.is_within(side)
+
+  Town { side, entrance, exit, squares: [[Square {}; max_side]; max_side] }
+}
+
+pub fn Place.is_within(self, side: Side) -> Bool { @column < side and @row < side }
+
+// The number of steps between two places, if there were no walls.
+pub fn Place.distance_to(self, other: Place) -> Int {
+  (@column - other.column).abs() + (@row - other.row).abs()
+}
+
+// Lists the squares in reading order.
+pub fn Town.places(self) -> List<Place> {
+  List.filled_by(@side * @side, at => Place { column: at % @side, row: at / @side })
+}
+
+// Lists each pair of squares that lie side by side, with the northern or western one first.
+pub fn Town.borders(self) -> List<(Place, Place)> {
+  var borders = List<(Place, Place)>()
+  for place in @places() {
+    if place.column + 1 < @side {
+      borders.push((place, Place { ..place, column: place.column + 1 }))
+    }
+
+    if place.row + 1 < @side { borders.push((place, Place { ..place, row: place.row + 1 })) }
+  }
+
+  borders
+}
+
+pub fn Town.has_bell(self, place: Place) -> Bool { @squares[place.row][place.column].has_bell }
+
+pub fn Town.add_bell(edit self, place: Place) { @squares[place.row][place.column].has_bell = true }
+
+pub fn Town.way(self, from: Place, to: Place) -> Way {
+  // Nobody can jump a square, cut a corner or leave the town.
+  claim if result != :wall {
+    from.distance_to(to) == 1 and from.is_within(@side) and to.is_within(@side)
+  }
+
+  if from.distance_to(to) != 1 or not from.is_within(@side) or not to.is_within(@side) {
+    return :wall
+  }
+
+  owner = @squares[min(from.row, to.row)][min(from.column, to.column)]
+  if from.row == to.row { owner.east } else { owner.south }
+}
+
+// A way looks the same from both of its ends.
+pub proof fn ways_have_no_direction(town: Town, a: Place, b: Place) {
+  claim town.way(a, b) == town.way(b, a)
+}
+
+pub fn Town.set_way(edit self, from: Place, to: Place, way: Way) {
+  require from.distance_to(to) == 1 and from.is_within(@side) and to.is_within(@side)
+  claim @way(from, to) == way
+
+  edit owner = @squares[min(from.row, to.row)][min(from.column, to.column)]
+  if from.row == to.row { owner.east = way } else { owner.south = way }
+}
