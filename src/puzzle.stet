@@ -1,0 +1,70 @@
+// A town that's fit to print, with its key. Only a Puzzle can be drawn.
+import ./solver { shortest_crossing }
+import ./town { Town }
+import ./walking { Stop, is_crossing, is_walk, rings_a_bell }
+
+pub type Puzzle { pub readonly town: Town, pub readonly key: List<Stop> }
+  // The key follows the rules from the entrance to the exit, and no shorter walk does.
+  claim is_crossing(@town, @key)
+  claim every other: [Stop] {
+    if is_crossing(@town, other) { other.size >= @key.size }
+  }
+
+  // Nobody gets across without ringing a bell.
+  claim every other: [Stop] {
+    if is_crossing(@town, other) { rings_a_bell(@town, other) }
+  }
+
+pub type Rejection = cannot_be_crossed | needs_no_bell
+
+pub fn Puzzle.of(town: Town) -> Puzzle {
+  // A town is rejected only for a reason that's true of it.
+  claim if fails Rejection.cannot_be_crossed {
+    every walk: [Stop] { not is_crossing(town, walk) }
+  }
+
+  claim if fails Rejection.needs_no_bell {
+    any walk: [Stop] { is_crossing(town, walk) and not rings_a_bell(town, walk) }
+  }
+
+  claim if succeeds { result.town == town }
+
+  key = shortest_crossing(town, :allowed) else fail Rejection.cannot_be_crossed
+  if shortest_crossing(town, :avoided) is not none { fail Rejection.needs_no_bell }
+  Puzzle { town, key }
+}
+
+pub fn Puzzle.step_count(self) -> Int {
+  // The count can be reached, and can't be beaten. A walk has one more stop than it has steps.
+  claim is_crossing(@town, @key[..result + 1])
+  claim every other: [Stop] {
+    if is_crossing(@town, other) { other.size - 1 >= result }
+  }
+
+  @key.size - 1
+}
+
+// A reader who ignores the hours that the key gives, and counts the bells instead, never finds it
+// at a gate that's shut.
+pub proof fn no_gate_is_shut(puzzle: Puzzle, i: Int) {
+  require 0 <= i < puzzle.key.size - 1
+
+  spec way = puzzle.town.way(puzzle.key[i].place, puzzle.key[i + 1].place)
+  spec rings = bells_rung(puzzle.town, puzzle.key, i)
+  claim way != :wall
+  claim if way == :sun_gate { rings % 2 == 0 }
+  claim if way == :moon_gate { rings % 2 == 1 }
+
+  bells_tell_the_hour(puzzle.town, puzzle.key, i)
+}
+
+spec fn bells_rung(town: Town, stops: [Stop], steps: Int) -> Int {
+  stops[1..steps + 1].count(stop => town.has_bell(stop.place))
+}
+
+proof fn bells_tell_the_hour(town: Town, stops: [Stop], steps: Int) {
+  require is_walk(town, stops), 0 <= steps < stops.size
+  claim (stops[steps].hour == :day) == (bells_rung(town, stops, steps) % 2 == 0)
+
+  if steps > 0 { bells_tell_the_hour(town, stops, steps - 1) }
+}
