@@ -1,0 +1,59 @@
+import graph
+import ./town { Way }
+import ./walking { Stop, first_stop, next_stops }
+
+// Counts, straight from the stops, the rings after which the walk takes three alleys or more that
+// it has taken before.
+fn returns_after_bells(puzzle: Puzzle) -> Int {
+  places = puzzle.key.map(stop => stop.place)
+  var returns = 0, old_alleys = 0
+  for i in 1..places.size {
+    ends = [places[i - 1], places[i]]
+    if any j in 1..i { ends.has(places[j - 1]) and ends.has(places[j]) } {
+      old_alleys += 1
+      if old_alleys == 3 { returns += 1 }
+    }
+
+    if puzzle.town.has_bell(places[i]) { old_alleys = 0 }
+  }
+
+  returns
+}
+
+fn check_design(seed: Int, size: TownSize) {
+  puzzle = design(seed, size)
+  town = puzzle.town
+  expect returns_after_bells(puzzle) >= max(3, size.double_backs)
+  expect puzzle.step_count() > town.places().size
+  for gate in [Way.sun_gate, Way.moon_gate] {
+    expect town.borders().count(((from, to)) => town.way(from, to) == gate) == size.gate_pairs
+    expect clear_of_towers(town, gate).size == size.gate_pairs
+  }
+
+  // However the walker wanders, there's a way back to the start, and so on to the exit.
+  onward = graph.reachable([first_stop(town)], stop => neighbors(town, stop))
+  for stop in onward {
+    expect graph.reachable([stop], next => neighbors(town, next)).has(first_stop(town))
+  }
+}
+
+fn neighbors(town: Town, stop: Stop) -> List<Stop> {
+  next_stops(town, stop).filter_map(next => next)
+}
+
+test "a small town is long to cross, doubles back, and strands nobody" {
+  set_time_limit(120s)
+  check_design(each(0, 1, 2, -1, Int.max_value(), Int.min_value()), :small)
+}
+
+test "so are the larger towns" {
+  set_time_limit(120s)
+  check_design(1, each(TownSize.medium, TownSize.large))
+}
+
+test "a seed always gives the same town, and the next seed another" {
+  set_time_limit(120s)
+  town = design(5, :small).town
+  expect design(5, :small).town == town
+  expect design(6, :small).town != town
+}
