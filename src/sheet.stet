@@ -1,0 +1,80 @@
+// Sets a puzzle on a page, with its title and its rules.
+import markup
+import random
+import ./palette { ink, paper }
+import ./plan { Plan, Point, coordinates, middle, pitch }
+import ./puzzle { Puzzle }
+import ./scenery { draw_scenery }
+import ./symbols { bell_tower, draw_dots, draw_signs, moon, placed, sun }
+import ./town { Town }
+
+const page_width = 840.0
+const map_top = 108.0
+const map_width = 800.0
+const footer_top = map_top + map_width + 12.0
+
+// The room around the outermost squares' middles, for the rampart and the signs at its two gaps.
+const map_margin = 86.0
+
+// The seed numbers the puzzle, and picks its bends and roofs.
+pub fn puzzle_sheet(puzzle: Puzzle, seed: Int) -> Text {
+  subtitle = "No. {seed} · Can you cross the town in {puzzle.step_count()} steps?"
+  page(subtitle, draw_map(puzzle.town, seed), rules(), 150.0)
+}
+
+fn page(subtitle: Str, map: Html, footer: Html, footer_height: F64) -> Text {
+  height = footer_top + footer_height
+  svg: Html = """
+    <svg xmlns="http://www.w3.org/2000/svg" width="{page_width}" height="{height}" viewBox="0 0 {page_width} {height}" font-family="Georgia, 'Liberation Serif', serif" fill="{ink}">
+    <title>Alleys That Change at Dusk, {subtitle}</title>
+    <rect width="{page_width}" height="{height}" fill="{paper}"/>
+    <text x="{page_width / 2.0}" y="58" font-size="38" text-anchor="middle">Alleys That Change at Dusk</text>
+    <text x="{page_width / 2.0}" y="90" font-size="19" font-style="italic" text-anchor="middle">{subtitle}</text>
+    {map}<g transform="translate(0,{footer_top})" font-size="18">
+    {footer}</g>
+    </svg>
+
+    """
+  svg.xml()
+}
+
+// Every size of town is scaled to the same frame.
+fn draw_map(town: Town, seed: Int) -> Html {
+  var rng = random.stream(seed, 1)
+  plan = Plan(edit rng)
+  scale = map_width / (F64(town.side - 1) * pitch + 2.0 * map_margin)
+  corner = Point { x: (page_width - map_width) / 2.0, y: map_top }
+  """
+    <g class="map" transform="translate({coordinates(corner)}) scale({scale.to_fixed(4)}) translate({map_margin},{map_margin})">
+    {draw_scenery(town, plan, edit rng)}{draw_dots(town, plan)}{draw_signs(town, plan)}{draw_ends(town, plan)}</g>
+
+    """
+}
+
+fn draw_ends(town: Town, plan: Plan) -> Html {
+  gap = Point { x: 0.0, y: pitch / 2.0 }
+  arrow: Html = "<path d=\"M-3,-16 H3 V-2 H9 L0,12 L-9,-2 H-3Z\"/>"
+  way_in: Html = "{arrow}<text y=\"-26\">IN</text>"
+  way_out: Html = "{arrow}<text y=\"39\">OUT</text>"
+  """
+    <g font-size="18" font-weight="bold" text-anchor="middle">
+    {placed("entrance", plan.bend(middle(town.entrance) - gap), way_in)}{placed("exit", plan.bend(middle(town.exit) + gap), way_out)}</g>
+
+    """
+}
+
+fn rules() -> Html {
+  """
+    {legend_entry(70.0, sun(), "Sun gate", "open only by day")}{legend_entry(305.0, moon(), "Moon gate", "open only by night")}{legend_entry(555.0, bell_tower(), "Bell tower", "swaps day and night")}
+    <g text-anchor="middle"><text x="{page_width / 2.0}" y="96">You enter by day. A bell rings every time you step onto its tower. You may turn back anywhere,</text>
+    <text x="{page_width / 2.0}" y="121">and leave at either hour. Start on the dot below IN, and count a step for each dot or tower after it.</text></g>
+
+    """
+}
+
+fn legend_entry(x: F64, symbol: Html, name: Str, meaning: Str) -> Html {
+  """
+    {placed("legend", Point { x, y: 42.0 }, symbol)}<text x="{x + 32.0}" y="37" font-weight="bold">{name}</text><text x="{x + 32.0}" y="59">{meaning}</text>
+
+    """
+}
