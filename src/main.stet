@@ -1,18 +1,21 @@
-// alleys SEED [--size SIZE] [-o FILE]
+// alleys SEED [--size SIZE] [--key] [-o FILE]
 import cli
 import io
 import ./designer { design }
 import ./layout { TownSize }
-import ./sheet { puzzle_sheet }
+import ./sheet { key_sheet, puzzle_sheet }
 
 // Draws a maze whose gates open by day or by night, as SVG.
 data Options {
   seed: Int,                 // any whole number; the same seed and size give the same town
   size: TownSize = :medium,  // 7, 9 or 12 squares on a side
+  key: Bool,                 // draw the key instead of the puzzle
   out: cli.File?,            // save the picture here instead of printing it
 }
 
-Options is cli.Cli { seed as "SEED", size as "-s --size", out as "-o --out" }
+Options is cli.Cli {
+  seed as "SEED", size as "-s --size", key as "-k --key", out as "-o --out"
+}
 
 fn main() -> u8 {
   options = cli.read<Options>("alleys") catch e { return cli.report(e) }
@@ -20,7 +23,12 @@ fn main() -> u8 {
     return io.report(1, "alleys: no town from this seed made a good puzzle, so try another")
   }
 
-  picture = puzzle_sheet(puzzle, options.seed)
+  picture = if options.key {
+    key_sheet(puzzle, options.seed)
+  } else {
+    puzzle_sheet(puzzle, options.seed)
+  }
+
   io.save_or_print(options.out?.path(), add => add(picture)) catch e {
     return io.report(3, "alleys: {e}")
   }

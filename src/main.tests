@@ -15,6 +15,14 @@ test "the puzzle is printed, or saved in place of an earlier file" with scenario
   })
 }
 
+test "only the key shows the walk" with scenarios {
+  set_time_limit(120s)
+  with_tool(() => {
+    expect run_command("7 -s small --key").stdout.contains("class=\"night\"")
+    expect not run_command("7 -s small").stdout.contains("class=\"night\"")
+  })
+}
+
 test "a wrong command line draws nothing" with scenarios {
   with_tool(() => {
     for arguments in ["", "dusk", "1 2", "1 --size huge", "9223372036854775808"] {

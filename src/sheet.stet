@@ -1,9 +1,11 @@
 // Sets a puzzle on a page, with its title and its rules.
 import markup
 import random
+import ./lanes { badge, draw_lanes }
 import ./palette { ink, paper }
 import ./plan { Plan, Point, coordinates, middle, pitch }
 import ./puzzle { Puzzle }
+import ./route { Route }
 import ./scenery { draw_scenery }
 import ./symbols { bell_tower, draw_dots, draw_signs, moon, placed, sun }
 import ./town { Town }
@@ -16,10 +18,25 @@ const footer_top = map_top + map_width + 12.0
 // The room around the outermost squares' middles, for the rampart and the signs at its two gaps.
 const map_margin = 86.0
 
+const stretches_per_row = 4
+const row_height = 32.0
+
 // The seed numbers the puzzle, and picks its bends and roofs.
 pub fn puzzle_sheet(puzzle: Puzzle, seed: Int) -> Text {
   subtitle = "No. {seed} · Can you cross the town in {puzzle.step_count()} steps?"
-  page(subtitle, draw_map(puzzle.town, seed), rules(), 150.0)
+  page(subtitle, draw_map(puzzle.town, none, seed), rules(), 150.0)
+}
+
+pub fn key_sheet(puzzle: Puzzle, seed: Int) -> Text {
+  route = Route.of(puzzle.key)
+  subtitle = "Key to No. {seed} · The shortest walk takes {puzzle.step_count()} steps, and doubles back {route.double_backs()} times"
+  rows = route.stretches.size.ceil_div(stretches_per_row)
+  page(
+    subtitle,
+    draw_map(puzzle.town, route, seed),
+    itinerary(route),
+    96.0 + F64(rows) * row_height,
+  )
 }
 
 fn page(subtitle: Str, map: Html, footer: Html, footer_height: F64) -> Text {
@@ -39,14 +56,15 @@ fn page(subtitle: Str, map: Html, footer: Html, footer_height: F64) -> Text {
 }
 
 // Every size of town is scaled to the same frame.
-fn draw_map(town: Town, seed: Int) -> Html {
+fn draw_map(town: Town, route: Route?, seed: Int) -> Html {
   var rng = random.stream(seed, 1)
   plan = Plan(edit rng)
   scale = map_width / (F64(town.side - 1) * pitch + 2.0 * map_margin)
   corner = Point { x: (page_width - map_width) / 2.0, y: map_top }
+  ground = if route is some(walk) { draw_lanes(walk, plan) } else { draw_dots(town, plan) }
   """
     <g class="map" transform="translate({coordinates(corner)}) scale({scale.to_fixed(4)}) translate({map_margin},{map_margin})">
-    {draw_scenery(town, plan, edit rng)}{draw_dots(town, plan)}{draw_signs(town, plan)}{draw_ends(town, plan)}</g>
+    {draw_scenery(town, plan, edit rng)}{ground}{draw_signs(town, plan)}{draw_ends(town, plan)}</g>
 
     """
 }
@@ -65,11 +83,34 @@ fn draw_ends(town: Town, plan: Plan) -> Html {
 
 fn rules() -> Html {
   """
-    {legend_entry(70.0, sun(), "Sun gate", "open only by day")}{legend_entry(305.0, moon(), "Moon gate", "open only by night")}{legend_entry(555.0, bell_tower(), "Bell tower", "swaps day and night")}
-    <g text-anchor="middle"><text x="{page_width / 2.0}" y="96">You enter by day. A bell rings every time you step onto its tower. You may turn back anywhere,</text>
+    {legend()}<g text-anchor="middle"><text x="{page_width / 2.0}" y="96">You enter by day. A bell rings every time you step onto its tower. You may turn back anywhere,</text>
     <text x="{page_width / 2.0}" y="121">and leave at either hour. Start on the dot below IN, and count a step for each dot or tower after it.</text></g>
 
     """
+}
+
+// Lists the stretches in order, under the numbers that they have on the map.
+fn itinerary(route: Route) -> Html {
+  var entries: List<Html> = [legend()]
+  for i, stretch in route.stretches {
+    x = 70.0 + F64(i % stretches_per_row) * 185.0
+    y = 98.0 + F64(i / stretches_per_row) * row_height
+    entries.push(placed("legend", Point { x, y }, badge(stretch.hour, i + 1)))
+    entries.push("""
+      <text class="itinerary" x="{x + 20.0}" y="{y + 6.0}">{stretch.steps.size.with_noun("step", "steps")} by {stretch.hour}</text>
+
+      """)
+  }
+
+  Html.join(entries)
+}
+
+fn legend() -> Html {
+  Html.join([
+    legend_entry(70.0, sun(), "Sun gate", "open only by day"),
+    legend_entry(320.0, moon(), "Moon gate", "open only by night"),
+    legend_entry(585.0, bell_tower(), "Bell tower", "swaps day and night"),
+  ])
 }
 
 fn legend_entry(x: F64, symbol: Html, name: Str, meaning: Str) -> Html {
