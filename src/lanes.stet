@@ -26,6 +26,10 @@ fn lane_of(step: Step, steps: [Step]) -> Lane {
 // The straight part of a step, in its lane. `forward` has length 1.
 data Run { start: Point, end: Point, forward: Point }
 
+// Where the lane is level with the middles of its two squares.
+fn Run.departure(self) -> Point { @start - @forward.scale(curve_reach) }
+fn Run.arrival(self) -> Point { @end + @forward.scale(curve_reach) }
+
 fn run_of(step: Step, steps: [Step]) -> Run {
   forward = heading(step.from, step.to)
   right = Point { x: -forward.y, y: forward.x }
@@ -49,7 +53,7 @@ pub fn draw_lanes(route: Route, plan: Plan) -> Html {
     // No gate stands beside a tower, so there's room for the number. The first goes at the
     // entrance.
     first = runs[0]
-    at = if i == 0 { middle(stretch.steps[0].from) } else { first.start.mix(first.end, 0.65) }
+    at = if i == 0 { first.departure() } else { first.start.mix(first.end, 0.65) }
     for n in 1..runs.size by 2 { marks.push(draw_arrow(stretch.hour, runs[n], plan)) }
     marks.push(placed("stretch", plan.bend(at), badge(stretch.hour, i + 1)))
   }
@@ -60,13 +64,13 @@ pub fn draw_lanes(route: Route, plan: Plan) -> Html {
 fn path_through(runs: [Run], plan: Plan) -> Text {
   first = runs[0]
   last = runs[runs.size - 1]
-  var path = "M{plan.points([first.start - first.forward.scale(curve_reach)])}"
+  var path = "M{plan.points([first.departure()])}"
   for i, run in runs {
     path += if i == 0 { " L{plan.points([run.start])}" } else { curve(runs[i - 1], run, plan) }
     path += " L{plan.points([run.end])}"
   }
 
-  path + " L{plan.points([last.end + last.forward.scale(curve_reach)])}"
+  path + " L{plan.points([last.arrival()])}"
 }
 
 // Joins two runs across the square between them.

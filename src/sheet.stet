@@ -24,7 +24,7 @@ const row_height = 32.0
 // The seed numbers the puzzle, and picks its bends and roofs.
 pub fn puzzle_sheet(puzzle: Puzzle, seed: Int) -> Text {
   subtitle = "No. {seed} · Can you cross the town in {puzzle.step_count()} steps?"
-  page(subtitle, draw_map(puzzle.town, none, seed), rules(), 150.0)
+  page(subtitle, draw_map(puzzle.town, none, seed), rules(), 172.0)
 }
 
 pub fn key_sheet(puzzle: Puzzle, seed: Int) -> Text {
@@ -84,7 +84,8 @@ fn draw_ends(town: Town, plan: Plan) -> Html {
 fn rules() -> Html {
   """
     {legend()}<g text-anchor="middle"><text x="{page_width / 2.0}" y="96">You enter by day. A bell rings every time you step onto its tower. You may turn back anywhere,</text>
-    <text x="{page_width / 2.0}" y="121">and leave at either hour. Start on the dot below IN, and count a step for each dot or tower after it.</text></g>
+    <text x="{page_width / 2.0}" y="121">and leave at either hour. A step takes you to the next dot or tower.</text>
+    <text x="{page_width / 2.0}" y="146">Count from the dot at IN to the dot at OUT.</text></g>
 
     """
 }

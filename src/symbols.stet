@@ -22,7 +22,7 @@ pub fn sun() -> Html {
 
 pub fn moon() -> Html {
   """
-    <circle r="14" fill="{midnight}"/><path d="M1,-9.5 A9.6,9.6 0 1 0 8,5.2 A8.3,8.3 0 0 1 1,-9.5Z" fill="{paper}"/>
+    <circle r="14" fill="{midnight}"/><path d="M-1,-9.5 A9.6,9.6 0 1 0 5.5,8 A10,10 0 0 1 -1,-9.5Z M5,-6 l1,3 3,1 -3,1 -1,3 -1,-3 -3,-1 3,-1Z" fill="{paper}"/>
     """
 }
 
