@@ -43,3 +43,16 @@ pub fn Plan.bend(self, point: Point) -> Point {
 pub fn Plan.points(self, points: [Point]) -> Text {
   points.map(point => coordinates(@bend(point))).join(" ")
 }
+
+// Like `points`, for a closed shape. Its sides are cut into short pieces so that they follow the
+// bend, or a crack would open where one house meets the side of another.
+pub fn Plan.polygon(self, corners: [Point]) -> Text {
+  var points = List<Point>()
+  for i, from in corners {
+    to = corners[(i + 1) % corners.size]
+    pieces = ((to - from).length() / alley_width).ceil().to_int() else panic("a side is finite")
+    for piece in 0..pieces { points.push(from.mix(to, F64(piece) / F64(pieces))) }
+  }
+
+  @points(points)
+}

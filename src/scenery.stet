@@ -91,7 +91,7 @@ fn draw_house(house: House, plan: Plan) -> Html {
   ridge_start = northwest + hip.scale(block_width)
   ridge_end = southeast - hip.scale(block_width)
   (lit, shaded) = roofs[house.roof]
-  walls = plan.points([northwest, northeast, southeast, southwest])
+  walls = plan.polygon([northwest, northeast, southeast, southwest])
   shade = if hip.x < hip.y {
     [southwest, ridge_start, ridge_end, northeast, southeast]
   } else {
@@ -100,7 +100,7 @@ fn draw_house(house: House, plan: Plan) -> Html {
 
   """
     <polygon points="{walls}" fill="{lit}" stroke="none"/>
-    <polygon points="{plan.points(shade)}" fill="{shaded}" stroke="none"/>
+    <polygon points="{plan.polygon(shade)}" fill="{shaded}" stroke="none"/>
     <path d="M{plan.points([northwest, ridge_start, ridge_end, southeast])}" fill="none" stroke-opacity="0.2"/>
     <polygon class="house" points="{walls}" fill="none" stroke-width="1.3"/>
 
