@@ -23,13 +23,13 @@ const row_height = 32.0
 
 // The seed numbers the puzzle, and picks its bends and roofs.
 pub fn puzzle_sheet(puzzle: Puzzle, seed: Int) -> Text {
-  subtitle = "No. {seed} · Can you cross the town in {puzzle.step_count()} steps?"
+  subtitle = "{label(puzzle.town, seed)} · Can you cross the town in {puzzle.step_count()} steps?"
   page(subtitle, draw_map(puzzle.town, none, seed), rules(), 172.0)
 }
 
 pub fn key_sheet(puzzle: Puzzle, seed: Int) -> Text {
   route = Route.of(puzzle.key)
-  subtitle = "Key to No. {seed} · The shortest walk takes {puzzle.step_count()} steps, and doubles back {route.double_backs()} times"
+  subtitle = "Key to {label(puzzle.town, seed)} · Shortest walk: {puzzle.step_count()} steps, doubling back {route.double_backs()} times"
   rows = route.stretches.size.ceil_div(stretches_per_row)
   page(
     subtitle,
@@ -38,6 +38,9 @@ pub fn key_sheet(puzzle: Puzzle, seed: Int) -> Text {
     96.0 + F64(rows) * row_height,
   )
 }
+
+// This is all that it takes to make the same town again.
+fn label(town: Town, seed: Int) -> Text { "No. {seed} ({town.side} × {town.side})" }
 
 fn page(subtitle: Str, map: Html, footer: Html, footer_height: F64) -> Text {
   height = footer_top + footer_height

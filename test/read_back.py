@@ -135,7 +135,7 @@ def check(seed, size):
     assert sum(lengths) == steps and double_backs >= 3
     assert [int(entry.text.split()[0]) for entry in of_class(key, "itinerary")] == lengths
     assert f"in {steps} steps?" in "".join(puzzle.itertext())
-    assert f"takes {steps} steps, and doubles back {double_backs} times" in "".join(key.itertext())
+    assert f"walk: {steps} steps, doubling back {double_backs} times" in "".join(key.itertext())
 
 
 first, last = map(int, sys.argv[1:] or [1, 3])
