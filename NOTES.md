@@ -3,7 +3,9 @@
 ## Open questions about the spec
 - **What is "passing a bell"?** Here a tower stands on a square, and rings each time that the walker
   steps onto it. The walker may turn back there, as anywhere else.
-- **How many times is "several"?** Here it's at least three, and more in the larger towns.
+- **What is "doubling back several times"?** Here a walk doubles back when, between one bell and the
+  next bell or the exit, it takes three or more steps along alleys that it has already walked.
+  "Several" is at least three, and more in the larger towns.
 
 ## Rules that must always hold
 1. The key never goes through a wall, or passes a gate at the wrong hour.
@@ -14,3 +16,12 @@
    alley, neither hides the other.
 6. I can tell sun gates from moon gates in a black and white newspaper.
 7. The same seed gives me the same town, so next week's key fits this week's puzzle.
+
+## Other rules
+- A seed is any whole number that fits in 64 signed bits.
+- The entrance is in the north wall and the exit in the south. The walker may leave at either hour.
+- Steps are counted from the square inside the entrance to the square inside the exit.
+- The puzzle prints the fewest steps as a target. Other walks may tie with the key's.
+- A town has as many sun gates as moon gates. Some gates and bells are only decoys.
+- No gate stands beside a tower, and no tower beside another, the entrance or the exit.
+- `--out` replaces a file that's already there.
