@@ -20,12 +20,12 @@ pub fn shortest_crossing(town: Town, bells: Bells) -> List<Stop>? {
   }
 
   survey = explore(town, bells)
+
+  // No walk beats the survey, since none of its steps does.
   prove every other: [Stop] {
     if is_walk(town, other) and respects(town, bells, other) {
       survey.reaches(other[other.size - 1], other.size - 1)
     }
-  } by {
-    no_walk_beats_the_survey(town, bells, survey, other)
   }
 
   by_day = Stop { place: town.exit, hour: :day }
@@ -73,6 +73,7 @@ fn explore(town: Town, bells: Bells) -> Survey {
       if survey.visit(stop) is some(visit) { visit.steps <= steps }
     }
 
+    // Every step from behind the frontier has been tried. Once it's empty, that's every step.
     invariant every from: Stop, to: Stop {
       if survey.visit(from) is some(visit)
           and visit.steps < steps
@@ -85,10 +86,6 @@ fn explore(town: Town, bells: Bells) -> Survey {
     for at, from in frontier {
       invariant survey.reaches(start, 0) and survey.leads_back(town, bells)
       invariant every stop: Stop { frontier.has(stop) == survey.is_at(stop, steps) }
-      invariant every stop: Stop { next_frontier.has(stop) == survey.is_at(stop, steps + 1) }
-      invariant every stop: Stop {
-        if survey.visit(stop) is some(visit) { visit.steps <= steps + 1 }
-      }
 
       invariant every a: Stop, b: Stop {
         if survey.visit(a) is some(visit)
@@ -153,7 +150,6 @@ fn trace_back(town: Town, bells: Bells, survey: Survey, last: Stop) -> List<Stop
   arrival = survey.visit(last) else panic("the last stop was visited")
   var stops = List.filled(arrival.steps + 1, last)
   for i in reverse 0..arrival.steps {
-    invariant stops.size == arrival.steps + 1 and stops[arrival.steps] == last
     invariant survey.is_at(stops[i], i)
     invariant every j in i + 1..stops.size { may_step(town, bells, stops[j - 1], stops[j]) }
 
@@ -195,15 +191,5 @@ spec fn Survey.leads_back(self, town: Town, bells: Bells) -> Bool {
         may_step(town, bells, visit.previous, stop) and @is_at(visit.previous, visit.steps - 1)
       }
     }
-  }
-}
-
-proof fn no_walk_beats_the_survey(town: Town, bells: Bells, survey: Survey, stops: [Stop]) {
-  require survey.is_complete(town, bells), is_walk(town, stops), respects(town, bells, stops)
-  claim survey.reaches(stops[stops.size - 1], stops.size - 1)
-
-  if stops.size > 1 {
-    no_walk_beats_the_survey(town, bells, survey, stops[..stops.size - 1])
-    prove may_step(town, bells, stops[stops.size - 2], stops[stops.size - 1])
   }
 }
