@@ -1,4 +1,5 @@
 import graph
+import ./sketches { sketch }
 import ./town { Way }
 import ./walking { Stop, first_stop, next_stops }
 
@@ -56,4 +57,19 @@ test "a seed always gives the same town, and the next seed another" {
   town = design(5, :small).town
   expect design(5, :small).town == town
   expect design(6, :small).town != town
+}
+
+const small_town: Str = embed "../test/towns/small-1.txt"
+const medium_town: Str = embed "../test/towns/medium-1.txt"
+const large_town: Str = embed "../test/towns/large-1.txt"
+
+// If this fails, a puzzle that's already in print has lost its key. Mend the code, not the sketch.
+test "a seed gives the town that it always has, in every size" {
+  set_time_limit(120s)
+  size = each(TownSize.all)
+  expect design(1, size).town == sketch(match size {
+    :small => small_town
+    :medium => medium_town
+    :large => large_town
+  })
 }
