@@ -1,0 +1,45 @@
+#!/usr/bin/env python3
+"""Solves the built program's puzzles from what a reader sees in gray.
+Usage: read_puzzle.py [FIRST_SEED LAST_SEED]"""
+import sys
+from pathlib import Path
+
+from picture import draw
+from printed_town import LEGEND_WORDS, Town
+
+# The side, the towers and the gates of each kind, as README.md gives them.
+SIZES = {"small": (7, 5, 10), "medium": (9, 7, 17), "large": (12, 10, 30)}
+
+# These are the rules that `Town.fewest_steps` and src/walking.stet follow.
+RULES = (
+    "You enter by day. A bell rings every time you step onto its tower. You may turn back anywhere, "
+    "and leave at either hour. A step takes you to the next dot or tower. "
+    "Count from the dot at IN to the dot at OUT."
+)
+
+
+def check(seed, size):
+    puzzle = draw(seed, "--size", size)
+    town = Town(puzzle)
+    side, towers, gates = SIZES[size]
+    assert town.side == side and len(town.bells) == towers
+    assert len(town.signs["Sun gate"]) == len(town.signs["Moon gate"]) == gates
+    assert town.fewest_steps(may_ring=False) is None, "the town needs no bell"
+
+    steps = town.fewest_steps(may_ring=True)
+    subtitle = f"No. {seed} ({side} × {side}) · Can you cross the town in {steps} steps?"
+    words = ["Alleys That Change at Dusk", subtitle, "IN", "OUT", *LEGEND_WORDS, RULES]
+    printed = " ".join(label.text for label in puzzle.labels)
+    assert printed == " ".join(words), printed
+    assert all(puzzle.is_legible(label) for label in puzzle.labels)
+
+    # src/designer.tests has the same sketches, so this is the very town that was solved.
+    if seed == 1:
+        assert town.sketch() == (Path(__file__).parent / f"towns/{size}-1.txt").read_text()
+
+
+first, last = map(int, sys.argv[1:] or [1, 3])
+for seed in range(first, last + 1):
+    for size in SIZES:
+        print(f"checking seed {seed}, {size}", flush=True)
+        check(seed, size)
