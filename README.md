@@ -42,7 +42,7 @@ For every town, by the rules in src/walking.stet:
 ## What's only tested
 
 - The pictures show the town, the walk and the count that were solved, with shared lanes apart.
-  test/read_back.py reads the SVG's shapes, solves the maze by itself, and follows the key's lines.
+  test/read_puzzle.py and test/read_key.py read them in gray, and solve the maze by themselves.
 - Sun and moon gates differ without color: one is light and spiky, and the other dark and round.
 - A seed yields a puzzle, and the same one each time.
 - The walker can't be stranded by a wrong turn.

@@ -58,11 +58,11 @@ def find_signs(picture):
         offsets = [0.13 + 0.07j + p for radius in (3, 7, 10, 13, 16, 20) for p in ring(radius, 13)]
         look = zip(offsets, grays(picture, sample, offsets))
         look = [(offset, gray) for offset, gray in look if abs(offset) < 10 or gray < CLEAR]
-        found[name] = [
+        found[name] = {
             frame
             for frame in picture.frames
             if frame != sample and all(picture.gray_at(place(frame, p)) == gray for p, gray in look)
-        ]
+        }
     return found
 
 
@@ -76,7 +76,7 @@ class Town:
     def __init__(self, picture):
         self.picture, self.signs = picture, find_signs(picture)
         towers = self.signs["Bell tower"]
-        self.number_squares(towers + [frame for frame in picture.frames if is_dot(picture, frame)])
+        self.number_squares([*towers, *(frame for frame in picture.frames if is_dot(picture, frame))])
         self.bells = {self.square_at(tower.origin) for tower in towers}
         self.entrance, self.exit = self.read_gap("IN", NORTH), self.read_gap("OUT", SOUTH)
 
