@@ -37,13 +37,30 @@ pub fn Place.distance_to(self, other: Place) -> Int {
 
 // Lists the squares in reading order.
 pub fn Town.places(self) -> List<Place> {
-  List.filled_by(@side * @side, at => Place { column: at % @side, row: at / @side })
+  claim every place: Place { result.has(place) == place.is_within(@side) }
+
+  places = List.filled_by(@side * @side, at => Place { column: at % @side, row: at / @side })
+  prove every place: Place {
+    if place.is_within(@side) { places[place.row * @side + place.column] == place }
+  } by {
+    cases @side
+  }
+
+  places
 }
 
 // Lists each pair of squares that lie side by side, with the northern or western one first.
 pub fn Town.borders(self) -> List<(Place, Place)> {
+  // The map draws what's on this list, so it mustn't miss a wall or a gate.
+  claim every from: Place, to: Place { result.has((from, to)) == is_border(@side, from, to) }
+
+  places = @places()
   var borders = List<(Place, Place)>()
-  for place in @places() {
+  for at, place in places {
+    invariant every from: Place, to: Place {
+      borders.has((from, to)) == (places[..at].has(from) and is_border(@side, from, to))
+    }
+
     if place.column + 1 < @side {
       borders.push((place, Place { ..place, column: place.column + 1 }))
     }
@@ -54,9 +71,23 @@ pub fn Town.borders(self) -> List<(Place, Place)> {
   borders
 }
 
+pub spec fn is_border(side: Side, from: Place, to: Place) -> Bool {
+  is_east = to.row == from.row and to.column == from.column + 1
+  is_south = to.column == from.column and to.row == from.row + 1
+  (is_east or is_south) and to.column < side and to.row < side
+}
+
 pub fn Town.has_bell(self, place: Place) -> Bool { @squares[place.row][place.column].has_bell }
 
-pub fn Town.add_bell(edit self, place: Place) { @squares[place.row][place.column].has_bell = true }
+pub fn Town.add_bell(edit self, place: Place) {
+  claim every other: Place {
+    @has_bell(other) == (other == place or (old self).has_bell(other))
+  }
+
+  claim every a: Place, b: Place { @way(a, b) == (old self).way(a, b) }
+
+  @squares[place.row][place.column].has_bell = true
+}
 
 pub fn Town.way(self, from: Place, to: Place) -> Way {
   // Nobody can jump a square, cut a corner or leave the town.
@@ -80,6 +111,12 @@ pub proof fn ways_have_no_direction(town: Town, a: Place, b: Place) {
 pub fn Town.set_way(edit self, from: Place, to: Place, way: Way) {
   require from.distance_to(to) == 1 and from.is_within(@side) and to.is_within(@side)
   claim @way(from, to) == way
+
+  // Nothing else changes.
+  claim every place: Place { @has_bell(place) == (old self).has_bell(place) }
+  claim every a: Place, b: Place {
+    (a, b) == (from, to) or (a, b) == (to, from) or @way(a, b) == (old self).way(a, b)
+  }
 
   edit owner = @squares[min(from.row, to.row)][min(from.column, to.column)]
   if from.row == to.row { owner.east = way } else { owner.south = way }
