@@ -17,8 +17,15 @@ pub data Stretch { hour: Hour, steps: List<Step> }
 pub data Route { stretches: List<Stretch> }
 
 pub fn Route.of(stops: [Stop]) -> Route {
+  // The route has the walk's own steps, in order, each in a stretch of its own hour.
+  claim follows(joined(result.stretches), stops, max(stops.size - 1, 0))
+  claim is_split_by_hour(result.stretches)
+
   var stretches = List<Stretch>(), walked = Set<(Alley, Hour)>()
   for i in 1..stops.size {
+    invariant follows(joined(stretches), stops, i - 1)
+    invariant is_split_by_hour(stretches)
+
     Stop { place: from, hour } = stops[i - 1]
     to = stops[i].place
     tracks: Tracks = if not walked.add((alley(from, to), hour)) {
@@ -36,7 +43,11 @@ pub fn Route.of(stops: [Stop]) -> Route {
   Route { stretches }
 }
 
-pub fn Route.steps(self) -> List<Step> { @stretches.flat_map(stretch => stretch.steps) }
+pub fn Route.steps(self) -> List<Step> {
+  claim result == joined(@stretches)
+
+  @stretches.flat_map(stretch => stretch.steps)
+}
 
 pub fn Route.double_backs(self) -> Int { @stretches.count(stretch => stretch.doubles_back()) }
 
@@ -53,3 +64,20 @@ fn Stretch.doubles_back(self) -> Bool { @retraced_steps() >= min_retraced_steps 
 type Alley = (Int, Int)
 
 fn alley(from: Place, to: Place) -> Alley { (from.column + to.column, from.row + to.row) }
+
+pub spec fn joined(stretches: [Stretch]) -> [Step] { stretches.flat_map(stretch => stretch.steps) }
+
+// Whether these are the first `count` steps of the walk.
+spec fn follows(steps: [Step], stops: [Stop], count: Int) -> Bool {
+  steps.size == count and (count == 0 or count < stops.size) and every i, step in steps {
+    step.from == stops[i].place and step.to == stops[i + 1].place and step.hour == stops[i].hour
+  }
+}
+
+spec fn is_split_by_hour(stretches: [Stretch]) -> Bool {
+  every i, stretch in stretches {
+    stretch.steps.size > 0
+      and stretch.steps.all(step => step.hour == stretch.hour)
+      and (i == 0 or stretches[i - 1].hour != stretch.hour)
+  }
+}
