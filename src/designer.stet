@@ -3,7 +3,7 @@
 import random { Rng }
 import ./layout { TownSize, clear_of_towers, lay_out }
 import ./puzzle { Puzzle }
-import ./route { Route }
+import ./route { Route, never_overlaps, times_doubled_back }
 import ./solver { shortest_crossing }
 import ./town { Place, Town }
 
@@ -21,6 +21,13 @@ pub type NoPuzzleFound {}
 
 pub fn design(seed: Int, size: TownSize) -> Puzzle {
   claim if succeeds { is_good_enough(result, size) }
+
+  // Whatever the table of sizes says, "several times" is at least three.
+  claim if succeeds {
+    times_doubled_back(result.key, result.key.size - 1) >= max(3, size.double_backs)
+  }
+
+  claim if succeeds { never_overlaps(result.key) }
 
   var rng = random.new(seed)
   for _ in 0..max_layouts {

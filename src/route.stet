@@ -21,10 +21,35 @@ pub fn Route.of(stops: [Stop]) -> Route {
   claim follows(joined(result.stretches), stops, max(stops.size - 1, 0))
   claim is_split_by_hour(result.stretches)
 
+  claim if is_unbroken(stops) {
+    every i, step in joined(result.stretches) { step.tracks == tracks_at(stops, i) }
+  }
+
+  claim if is_unbroken(stops) {
+    result.double_backs() == times_doubled_back(stops, stops.size - 1)
+  }
+
   var stretches = List<Stretch>(), walked = Set<(Alley, Hour)>()
   for i in 1..stops.size {
     invariant follows(joined(stretches), stops, i - 1)
     invariant is_split_by_hour(stretches)
+    invariant every name: Alley, hour: Hour {
+      walked.has((name, hour)) == any j in 0..i - 1 {
+        alley(stops[j].place, stops[j + 1].place) == name and stops[j].hour == hour
+      }
+    }
+
+    invariant if is_unbroken(stops) {
+      every j, step in joined(stretches) { step.tracks == tracks_at(stops, j) }
+    }
+
+    invariant if is_unbroken(stops) and stretches.last() is some(last) {
+      last.hour == stops[i - 2].hour and last.retraced_steps() == retraced_in_stretch(stops, i - 1)
+    }
+
+    invariant if is_unbroken(stops) {
+      stretches.count(stretch => stretch.doubles_back()) == times_doubled_back(stops, i - 1)
+    }
 
     Stop { place: from, hour } = stops[i - 1]
     to = stops[i].place
@@ -35,6 +60,8 @@ pub fn Route.of(stops: [Stop]) -> Route {
     } else {
       :fresh
     }
+
+    prove if is_unbroken(stops) { tracks == tracks_at(stops, i - 1) }
 
     if stretches.last()?.hour != some(hour) { stretches.push(Stretch { hour, steps: [] }) }
     stretches[stretches.size - 1].steps.push(Step { from, to, hour, tracks })
@@ -53,6 +80,8 @@ pub fn Route.double_backs(self) -> Int { @stretches.count(stretch => stretch.dou
 
 // Counts the steps that repeat an alley at the same hour. A key has no lane to draw those in.
 pub fn Route.overlaps(self) -> Int {
+  claim (result == 0) == every step in joined(@stretches) { step.tracks != :from_same_hour }
+
   @stretches.sum(stretch => stretch.steps.count(step => step.tracks == :from_same_hour))
 }
 
@@ -80,4 +109,52 @@ spec fn is_split_by_hour(stretches: [Stretch]) -> Bool {
       and stretch.steps.all(step => step.hour == stretch.hour)
       and (i == 0 or stretches[i - 1].hour != stretch.hour)
   }
+}
+
+// Each stop is next to the one before it.
+pub spec fn is_unbroken(stops: [Stop]) -> Bool {
+  every i in 1..stops.size { stops[i - 1].place.distance_to(stops[i].place) == 1 }
+}
+
+// Step i leads from stop i to stop i + 1.
+pub spec fn share_an_alley(stops: [Stop], i: Int, j: Int) -> Bool {
+  0 <= i < stops.size - 1
+    and 0 <= j < stops.size - 1
+    and ((stops[i].place == stops[j].place and stops[i + 1].place == stops[j + 1].place)
+      or (stops[i].place == stops[j + 1].place and stops[i + 1].place == stops[j].place))
+}
+
+pub spec fn never_overlaps(stops: [Stop]) -> Bool {
+  every i in 0..stops.size - 1, j in 0..i {
+    if share_an_alley(stops, i, j) { stops[i].hour != stops[j].hour }
+  }
+}
+
+spec fn retraces(stops: [Stop], i: Int) -> Bool {
+  any j in 0..i { share_an_alley(stops, i, j) }
+}
+
+spec fn tracks_at(stops: [Stop], i: Int) -> Tracks {
+  if any j in 0..i {
+    share_an_alley(stops, i, j) and stops[j].hour == stops[i].hour
+  } {
+    return :from_same_hour
+  }
+
+  if retraces(stops, i) { :from_other_hour } else { :fresh }
+}
+
+// Of the first `steps` steps, counts those since the hour last changed that go over old ground.
+spec fn retraced_in_stretch(stops: [Stop], steps: Int) -> Int {
+  if not (0 < steps < stops.size) { return 0 }
+  goes_on = steps > 1 and stops[steps - 2].hour == stops[steps - 1].hour
+  (if goes_on { retraced_in_stretch(stops, steps - 1) } else { 0 })
+    + Int(retraces(stops, steps - 1))
+}
+
+// In its first `steps` steps, a walk doubles back at each stretch's third step over old ground.
+pub spec fn times_doubled_back(stops: [Stop], steps: Int) -> Int {
+  if steps <= 0 { return 0 }
+  is_third = retraces(stops, steps - 1) and retraced_in_stretch(stops, steps) == 3
+  times_doubled_back(stops, steps - 1) + Int(is_third)
 }
