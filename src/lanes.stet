@@ -3,9 +3,9 @@
 import markup
 import ./palette { daylight, ink, midnight, paper }
 import ./plan { Plan, Point, coordinates, heading, middle, pitch }
-import ./route { Route, Step, Stretch }
+import ./route { Route, Step, Stretch, is_unbroken, never_overlaps, share_an_alley }
 import ./symbols { placed }
-import ./walking { Hour }
+import ./walking { Hour, Stop }
 
 const lane_offset = 8.5
 
@@ -21,6 +21,18 @@ fn lane_of(step: Step, steps: [Step]) -> Lane {
   if others.any(other => other.from == step.to and other.to == step.from) { return :right }
   if not others.any(other => other.from == step.from and other.to == step.to) { return :center }
   if step.tracks == :fresh { :right } else { :left }
+}
+
+// Two steps in one alley are on its two sides. Right and left are the walker's, so those who go
+// opposite ways keep to the same hand.
+pub proof fn shared_alleys_have_two_lanes(stops: [Stop], first: Int, second: Int) {
+  require is_unbroken(stops) and never_overlaps(stops)
+  require first < second and share_an_alley(stops, second, first)
+
+  spec steps = Route.of(stops).steps()
+  spec is_head_on = stops[first].place != stops[second].place
+  claim lane_of(steps[first], steps) == :right
+  claim lane_of(steps[second], steps) == if is_head_on { :right } else { :left }
 }
 
 // The straight part of a step, in its lane. `forward` has length 1.
