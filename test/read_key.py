@@ -162,10 +162,11 @@ def check(seed, size):
     ]
     printed = " ".join(label.text for label in picture.labels if label not in key.numbers)
     assert printed == " ".join(words), printed
-    assert all(picture.is_legible(label) for label in picture.labels)
+    assert all(picture.is_legible(label) for label in picture.labels), "some words can't be read"
     for label, (hour, length, _) in zip(key.listed_numbers, stretches, strict=True):
         beside = min(picture.labels, key=lambda other: abs(other.at - label.at - 20))
-        assert beside.text == f"{length} steps by {hour}" and key.hour_of_number(label) == hour
+        assert beside.text == f"{length} steps by {hour}", f"{label.text} is beside {beside.text}"
+        assert key.hour_of_number(label) == hour, f"the list has {label.text} in the wrong shade"
 
 
 first, last = map(int, sys.argv[1:] or [1, 3])

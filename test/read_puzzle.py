@@ -23,7 +23,8 @@ def check(seed, size):
     town = Town(puzzle)
     side, towers, gates = SIZES[size]
     assert town.side == side and len(town.bells) == towers
-    assert len(town.signs["Sun gate"]) == len(town.signs["Moon gate"]) == gates
+    suns, moons = len(town.signs["Sun gate"]), len(town.signs["Moon gate"])
+    assert suns == moons == gates, f"the map shows {suns} suns and {moons} moons"
     assert town.fewest_steps(may_ring=False) is None, "the town needs no bell"
 
     steps = town.fewest_steps(may_ring=True)
@@ -31,7 +32,7 @@ def check(seed, size):
     words = ["Alleys That Change at Dusk", subtitle, "IN", "OUT", *LEGEND_WORDS, RULES]
     printed = " ".join(label.text for label in puzzle.labels)
     assert printed == " ".join(words), printed
-    assert all(puzzle.is_legible(label) for label in puzzle.labels)
+    assert all(puzzle.is_legible(label) for label in puzzle.labels), "some words can't be read"
 
     # src/designer.tests has the same sketches, so this is the very town that was solved.
     if seed == 1:
