@@ -68,6 +68,8 @@ fn explore(town: Town, bells: Bells) -> Survey {
   var frontier: List<Stop> = [start], steps = 0
   while not frontier.is_empty() {
     invariant steps >= 0 and survey.reaches(start, 0) and survey.leads_back(town, bells)
+
+    // The frontier is just the stops that are this many steps from the entrance.
     invariant every stop: Stop { frontier.has(stop) == survey.is_at(stop, steps) }
     invariant every stop: Stop {
       if survey.visit(stop) is some(visit) { visit.steps <= steps }

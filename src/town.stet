@@ -42,8 +42,6 @@ pub fn Town.places(self) -> List<Place> {
   places = List.filled_by(@side * @side, at => Place { column: at % @side, row: at / @side })
   prove every place: Place {
     if place.is_within(@side) { places[place.row * @side + place.column] == place }
-  } by {
-    cases @side
   }
 
   places
