@@ -33,18 +33,34 @@ For every town, by the rules in src/walking.stet:
 - Its step count is the true minimum.
 - A town that can be crossed without ringing a bell is rejected. A town that can be crossed, but only
   by ringing one, passes that test.
+- The steps that are handed to the drawing code are the key's own, in order and at their own hours,
+  and the borders that it's handed are all of the town's.
+- The double backs are counted rightly, as NOTES.md defines them.
+- If a walk never takes an alley twice at the same hour, two steps that share an alley are given its
+  two different lanes.
+
+The proofs stop there. They say nothing about the shapes, shades and words in the SVG, or that the
+search for a town succeeds.
 
 ## What's checked on every run
 
 - The key doubles back often enough, has more steps than the town has squares, and never takes an
-  alley twice at the same hour. The counting behind these checks is only tested.
+  alley twice at the same hour. It's proved that the designer returns no puzzle that fails these.
+  They're about the key alone: another walk of the same length may double back less (see NOTES.md).
 
 ## What's only tested
 
-- The pictures show the town, the walk and the count that were solved, with shared lanes apart.
-  test/read_puzzle.py and test/read_key.py read them in gray, and solve the maze by themselves.
+- The pictures show the town and the walk that were solved. Two scripts look at three towns of each
+  size in gray, and ignore class names.
+  - test/read_puzzle.py learns the signs from the legend, finds them on the map, and solves the maze.
+    It checks the walls, the rampart and every printed word.
+  - test/read_key.py follows the numbered lines through that maze. It checks their shades, arrows and
+    numbers, the list below the map, and that neither line hides the other in a shared alley.
+  - They paint with test/picture.py, which doesn't draw letters. So words are checked for what they
+    say, their place and their contrast, but not for their width.
 - Sun and moon gates differ without color: one is light and spiky, and the other dark and round.
-- A seed yields a puzzle, and the same one each time.
+- A seed yields a puzzle, and the same town as it always has. test/towns/ has a whole town of each
+  size, and test/same_towns.stet has fingerprints of 77. Roofs and bends aren't pinned.
 - The walker can't be stranded by a wrong turn.
 
 ## Where things are

@@ -9,8 +9,7 @@ set -eu
 "$PROGRAM" 42 --out saved.svg
 cmp printed.svg saved.svg
 
-# Any change to the layout or the search gives each seed a new town, and then a puzzle that's already
-# in print has no key. This is here so that nobody does that by accident.
+# With no --size, a town is medium. The towns themselves are pinned in same_towns.stet.
 grep -qF 'No. 42 (9 × 9) · Can you cross the town in 85 steps?' saved.svg
 
 "$PROGRAM" -42 --size large | grep -cF 'No. -42 (12 × 12)' > /dev/null
