@@ -14,7 +14,7 @@ from xml.etree import ElementTree
 Frame = namedtuple("Frame", "origin scale")
 Paint = namedtuple("Paint", "gray opacity")
 Shape = namedtuple("Shape", "outlines fill stroke width")
-Label = namedtuple("Label", "text at gray size frame shapes_below")
+Label = namedtuple("Label", "text at gray size frame shapes_below style")
 
 KNOWN_ATTRIBUTES = set(
     """class transform viewBox width height x y cy r points d fill fill-opacity stroke stroke-width
@@ -52,7 +52,8 @@ class Picture:
             at, size = place(frame, anchor(element)), float(style["font-size"]) * frame.scale
             ink = paint(style, "fill")
             assert ink.opacity == 1 and len(element) == 0
-            self.labels.append(Label(element.text, at, ink.gray, size, frame, len(self.shapes)))
+            label = Label(element.text, at, ink.gray, size, frame, len(self.shapes), style)
+            self.labels.append(label)
         elif tag != "title":
             lines = tuple(tuple(place(frame, p) for p in line) for line in outlines(tag, element))
             stroke = None if "stroke-dasharray" in style else paint(style, "stroke")

@@ -3,6 +3,8 @@
 
 The SVG only names its fonts. Where they're missing, Linux falls back on DejaVu Serif, which is about
 a quarter wider than Liberation Serif, so the words are measured in that."""
+from collections import namedtuple
+
 from picture import draw
 
 # In hundredths of the font's size, rounded up, for the wider of the upright and the italic letter.
@@ -13,16 +15,55 @@ LETTERS_BY_WIDTH = {
     104: "MW",
 }
 WIDTHS = {letter: width for width, letters in LETTERS_BY_WIDTH.items() for letter in letters}
+BOLD = 1.2  # No bold letter is wider than this, beside its plain one.
+
+MARGIN = 20
+
+Box = namedtuple("Box", "left top right bottom")
 
 
-def width_of(label):
-    return sum(WIDTHS[letter] for letter in label.text) * label.size / 100
+def box_of(label):
+    width = sum(WIDTHS[letter] for letter in label.text) * label.size / 100
+    width *= BOLD if label.style.get("font-weight") == "bold" else 1
+    left = label.at.real - width * {"start": 0, "middle": 0.5}[label.style.get("text-anchor", "start")]
+    descent = 0 if label.text.isupper() else 0.22 * label.size
+    return Box(left, label.at.imag - 0.76 * label.size, left + width, label.at.imag + descent)
 
 
-too_wide = [
-    label.text
-    for picture in [draw(1, "--size", "small"), draw(-(2**63), "--size", "large", "--key")]
-    for label in picture.labels
-    if label.text.startswith(("You enter", "Key to")) and width_of(label) > picture.corner.real
+def box_around(shape):
+    points, edge = sum(shape.outlines, ()), shape.width / 2 if shape.stroke else 0
+    xs, ys = [p.real for p in points], [p.imag for p in points]
+    return Box(min(xs) - edge, min(ys) - edge, max(xs) + edge, max(ys) + edge)
+
+
+def overlap(a, b):
+    return a.left < b.right and b.left < a.right and a.top < b.bottom and b.top < a.bottom
+
+
+def faults(picture):
+    """Every line of words must be inside the margins, and clear of all the others. Unless it's part
+    of a sign, as a number or IN is, it must be clear of every shape but the paper too."""
+    _paper, *shapes = map(box_around, picture.shapes)
+    boxes = [(label.text, box_of(label)) for label in picture.labels]
+    for text, box in boxes:
+        if not (MARGIN <= box.left and box.right <= picture.corner.real - MARGIN):
+            yield f"too wide for the page: {text}"
+        if not (0 <= box.top and box.bottom <= picture.corner.imag):
+            yield f"above or below the page: {text}"
+        if any(other is not box and overlap(box, other) for _, other in boxes):
+            yield f"runs into other words: {text}"
+        is_in_sign = text.isdigit() or text in ("IN", "OUT")
+        if not is_in_sign and any(overlap(box, shape) for shape in shapes):
+            yield f"runs into a shape: {text}"
+
+
+# Seeds of every length, and the longest of all in each size.
+cases = [(10**digits - 1, "small") for digits in range(1, 19)]
+cases += [(-(2**63), size) for size in ("small", "medium", "large")]
+found = [
+    f"seed {seed}, {size}: {fault}"
+    for seed, size in cases
+    for options in ([], ["--key"])
+    for fault in faults(draw(seed, "--size", size, *options))
 ]
-assert not too_wide, f"wider than the page: {too_wide}"
+assert not found, "\n".join(found)
