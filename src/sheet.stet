@@ -18,6 +18,10 @@ const footer_top = map_top + map_width + 12.0
 // The room around the outermost squares' middles, for the rampart and the signs at its two gaps.
 const map_margin = 86.0
 
+// The reader's machine picks the font, so words are given room for a wide one, such as DejaVu
+// Serif. This is a subtitle's average letter in that, as a part of the font's size.
+const letter_width = 0.54
+
 const stretches_per_row = 4
 const row_height = 32.0
 
@@ -44,12 +48,15 @@ fn label(town: Town, seed: Int) -> Text { "No. {seed} ({town.side} × {town.side
 
 fn page(subtitle: Str, map: Html, footer: Html, footer_height: F64) -> Text {
   height = footer_top + footer_height
+
+  // A long seed makes a long subtitle, which shrinks to the map's width.
+  subtitle_size = min(19.0, (map_width / (letter_width * F64(subtitle.char_count()))).floor())
   svg: Html = """
     <svg xmlns="http://www.w3.org/2000/svg" width="{page_width}" height="{height}" viewBox="0 0 {page_width} {height}" font-family="Georgia, 'Liberation Serif', serif" fill="{ink}">
     <title>Alleys That Change at Dusk, {subtitle}</title>
     <rect width="{page_width}" height="{height}" fill="{paper}"/>
     <text x="{page_width / 2.0}" y="58" font-size="38" text-anchor="middle">Alleys That Change at Dusk</text>
-    <text x="{page_width / 2.0}" y="90" font-size="19" font-style="italic" text-anchor="middle">{subtitle}</text>
+    <text x="{page_width / 2.0}" y="90" font-size="{subtitle_size}" font-style="italic" text-anchor="middle">{subtitle}</text>
     {map}<g transform="translate(0,{footer_top})" font-size="18">
     {footer}</g>
     </svg>
@@ -86,9 +93,9 @@ fn draw_ends(town: Town, plan: Plan) -> Html {
 
 fn rules() -> Html {
   """
-    {legend()}<g text-anchor="middle"><text x="{page_width / 2.0}" y="96">You enter by day. A bell rings every time you step onto its tower. You may turn back anywhere,</text>
-    <text x="{page_width / 2.0}" y="121">and leave at either hour. A step takes you to the next dot or tower.</text>
-    <text x="{page_width / 2.0}" y="146">Count from the dot at IN to the dot at OUT.</text></g>
+    {legend()}<g text-anchor="middle"><text x="{page_width / 2.0}" y="96">You enter by day. A bell rings every time you step onto its tower.</text>
+    <text x="{page_width / 2.0}" y="121">You may turn back anywhere, and leave at either hour.</text>
+    <text x="{page_width / 2.0}" y="146">A step takes you to the next dot or tower. Count from the dot at IN to the dot at OUT.</text></g>
 
     """
 }
@@ -101,7 +108,7 @@ fn itinerary(route: Route) -> Html {
     y = 98.0 + F64(i / stretches_per_row) * row_height
     entries.push(placed("legend", Point { x, y }, badge(stretch.hour, i + 1)))
     entries.push("""
-      <text class="itinerary" x="{x + 20.0}" y="{y + 6.0}">{stretch.steps.size.with_noun("step", "steps")} by {stretch.hour}</text>
+      <text class="itinerary" x="{x + 20.0}" y="{y + 5.5}" font-size="16">{stretch.steps.size.with_noun("step", "steps")} by {stretch.hour}</text>
 
       """)
   }
