@@ -174,3 +174,8 @@ for seed in range(first, last + 1):
     for size in DOUBLE_BACKS:
         print(f"checking seed {seed}, {size}", flush=True)
         check(seed, size)
+
+# This key's last stretch has two steps, and the second is through a gate.
+key = Key(draw(14, "--size", "small", "--key"), Town(draw(14, "--size", "small")))
+arrows = key.arrows_on[key.line_numbered(6, "night")]
+assert any(not key.is_under_sign(sum(arrow) / 3) for arrow in arrows), "stretch 6 shows no arrow"
