@@ -11,6 +11,9 @@ DOUBLE_BACKS = {"small": 3, "medium": 4, "large": 6}
 SIGN_REACH = {"Sun gate": 18.5, "Moon gate": 14.5, "Bell tower": 28}
 LANE_WIDTH = 11
 
+# Each has a stretch with a gate at every second step, which leaves little room for an arrow.
+GATED_KEYS = [(14, "small"), (852, "small")]
+
 
 def hour_of(grays):
     return "day" if min(grays) > LIGHT else "night" if max(grays) < DARK else None
@@ -80,9 +83,9 @@ class Key:
         center, tip = sum(arrow) / 3, min(arrow, key=lambda corner: distance_to(line, corner))
         a, b = nearest_edge(line, center)
         assert ((tip - center) / (b - a)).real > 0, "an arrow points backward"
-        if not self.is_under_sign(center):
-            contrast = self.picture.gray_at(center) - self.picture.gray_at(2 * tip - center)
-            assert abs(contrast) > 150, "an arrow doesn't show"
+        assert not any(map(self.is_under_sign, arrow)), "an arrow is under a sign"
+        contrast = self.picture.gray_at(center) - self.picture.gray_at(2 * tip - center)
+        assert abs(contrast) > 150, "an arrow doesn't show"
 
     def is_under_sign(self, point):
         return any(
@@ -170,12 +173,7 @@ def check(seed, size):
 
 
 first, last = map(int, sys.argv[1:] or [1, 3])
-for seed in range(first, last + 1):
-    for size in DOUBLE_BACKS:
-        print(f"checking seed {seed}, {size}", flush=True)
-        check(seed, size)
-
-# This key's last stretch has two steps, and the second is through a gate.
-key = Key(draw(14, "--size", "small", "--key"), Town(draw(14, "--size", "small")))
-arrows = key.arrows_on[key.line_numbered(6, "night")]
-assert any(not key.is_under_sign(sum(arrow) / 3) for arrow in arrows), "stretch 6 shows no arrow"
+cases = [(seed, size) for seed in range(first, last + 1) for size in DOUBLE_BACKS]
+for seed, size in cases + GATED_KEYS:
+    print(f"checking seed {seed}, {size}", flush=True)
+    check(seed, size)
