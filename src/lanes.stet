@@ -5,6 +5,7 @@ import ./palette { daylight, ink, midnight, paper }
 import ./plan { Plan, Point, coordinates, heading, middle, pitch }
 import ./route { Route, Step, Stretch, is_unbroken, never_overlaps, share_an_alley }
 import ./symbols { placed }
+import ./town { Town }
 import ./walking { Hour, Stop }
 
 const lane_offset = 8.5
@@ -55,7 +56,7 @@ fn run_of(step: Step, steps: [Step]) -> Run {
   Run { start, end: start + forward.scale(pitch - 2.0 * curve_reach), forward }
 }
 
-pub fn draw_lanes(route: Route, plan: Plan) -> Html {
+pub fn draw_lanes(town: Town, route: Route, plan: Plan) -> Html {
   steps = route.steps()
   var lines = List<Html>(), marks = List<Html>()
   for i, stretch in route.stretches {
@@ -66,7 +67,7 @@ pub fn draw_lanes(route: Route, plan: Plan) -> Html {
     // entrance.
     first = runs[0]
     at = if i == 0 { first.departure() } else { first.start.mix(first.end, 0.65) }
-    for n in 1..runs.size by 2 { marks.push(draw_arrow(stretch.hour, runs[n], plan)) }
+    marks.push(draw_arrows(town, stretch, runs, plan))
     marks.push(placed("stretch", plan.bend(at), badge(stretch.hour, i + 1)))
   }
 
@@ -110,10 +111,28 @@ fn draw_line(hour: Hour, path: Str) -> Html {
     """
 }
 
-fn draw_arrow(hour: Hour, run: Run, plan: Plan) -> Html {
-  tip = run.start.mix(run.end, 0.6)
-  tail = tip - run.forward.scale(7.0)
-  wing = run.forward.perpendicular().scale(3.2)
+// An arrow goes on every second step, or on the next with no gate, whose sign would hide it. The
+// step to a tower never has a gate. Every step to the exit may, so the walk ends in an arrow too.
+fn draw_arrows(town: Town, stretch: Stretch, runs: [Run], plan: Plan) -> Html {
+  var arrows = List<Html>(), next_due = 1
+  for n, step in stretch.steps {
+    run = runs[n]
+    if n >= next_due and town.way(step.from, step.to) == :open {
+      arrows.push(draw_arrow(stretch.hour, run.start.mix(run.end, 0.6), run.forward, plan))
+      next_due = n + 2
+    }
+
+    if step.to == town.exit {
+      arrows.push(draw_arrow(stretch.hour, run.end.mix(run.arrival(), 0.85), run.forward, plan))
+    }
+  }
+
+  Html.join(arrows)
+}
+
+fn draw_arrow(hour: Hour, tip: Point, forward: Point, plan: Plan) -> Html {
+  tail = tip - forward.scale(7.0)
+  wing = forward.perpendicular().scale(3.2)
   "<polygon points=\"{plan.points([tail + wing, tip, tail - wing])}\" fill=\"{mark_color(hour)}\"/>\n"
 }
 

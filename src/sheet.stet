@@ -71,7 +71,7 @@ fn draw_map(town: Town, route: Route?, seed: Int) -> Html {
   plan = Plan(edit rng)
   scale = map_width / (F64(town.side - 1) * pitch + 2.0 * map_margin)
   corner = Point { x: (page_width - map_width) / 2.0, y: map_top }
-  ground = if route is some(walk) { draw_lanes(walk, plan) } else { draw_dots(town, plan) }
+  ground = if route is some(walk) { draw_lanes(town, walk, plan) } else { draw_dots(town, plan) }
   """
     <g class="map" transform="translate({coordinates(corner)}) scale({scale.to_fixed(4)}) translate({map_margin},{map_margin})">
     {draw_scenery(town, plan, edit rng)}{ground}{draw_signs(town, plan)}{draw_ends(town, plan)}</g>
