@@ -29,6 +29,9 @@ pub fn design(seed: Int, size: TownSize) -> Puzzle {
 
   claim if succeeds { never_overlaps(result.key) }
 
+  // The key has more steps than the town has squares.
+  claim if succeeds { result.key.size - 1 > result.town.side * result.town.side }
+
   var rng = random.new(seed)
   for _ in 0..max_layouts {
     town = arrange_gates(lay_out(size, edit rng), size, edit rng)
@@ -43,7 +46,7 @@ fn is_good_enough(puzzle: Puzzle, size: TownSize) -> Bool {
   route = Route.of(puzzle.key)
   route.double_backs() >= size.double_backs
     and route.overlaps() == 0
-    and puzzle.step_count() > size.side * size.side
+    and puzzle.step_count() > puzzle.town.side * puzzle.town.side
 }
 
 // Scatters the gates, moves them one or two at a time, and returns the best town that it met.
