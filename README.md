@@ -56,8 +56,9 @@ search for a town succeeds.
     It checks the walls, the rampart and every printed word.
   - test/read_key.py follows the numbered lines through that maze. It checks their shades, arrows and
     numbers, the list below the map, and that neither line hides the other in a shared alley.
-  - They paint with test/picture.py, which doesn't draw letters. So words are checked for what they
-    say, their place and their contrast, but not for their width.
+    Every stretch must have an arrow, and no sign may hide one.
+- The words fit on the page, for seeds of every length. The reader's machine picks the font, so
+  test/read_words.py measures them in a wide one, DejaVu Serif. A still wider font may not fit.
 - Sun and moon gates differ without color: one is light and spiky, and the other dark and round.
 - A seed yields a puzzle, and the same town as it always has. test/towns/ has a whole town of each
   size, and test/same_towns.stet has fingerprints of 77. Roofs and bends aren't pinned.

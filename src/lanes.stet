@@ -111,8 +111,9 @@ fn draw_line(hour: Hour, path: Str) -> Html {
     """
 }
 
-// An arrow goes on every second step, or on the next with no gate, whose sign would hide it. The
-// step to a tower never has a gate. Every step to the exit may, so the walk ends in an arrow too.
+// An arrow goes on every second step, unless a gate's sign would hide it, and then it waits for the
+// next open step. A stretch that ends at a tower always has one, since no gate stands beside a
+// tower. The last stretch may have none, so it also gets an arrow in the exit's square.
 fn draw_arrows(town: Town, stretch: Stretch, runs: [Run], plan: Plan) -> Html {
   var arrows = List<Html>(), next_due = 1
   for n, step in stretch.steps {
