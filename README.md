@@ -33,14 +33,14 @@ For every town, by the rules in src/walking.stet:
 - Its step count is the true minimum.
 - A town that can be crossed without ringing a bell is rejected. A town that can be crossed, but only
   by ringing one, passes that test.
-- The steps that are handed to the drawing code are the key's own, in order and at their own hours,
-  and the borders that it's handed are all of the town's.
-- The double backs are counted rightly, as NOTES.md defines them.
+- Splitting a walk into stretches of day and night keeps every step, in order and at its own hour.
+- The town's list of borders misses no wall or gate.
+- A walk's double backs are counted rightly, as NOTES.md defines them.
 - If a walk never takes an alley twice at the same hour, two steps that share an alley are given its
   two different lanes.
 
-The proofs stop there. They say nothing about the shapes, shades and words in the SVG, or that the
-search for a town succeeds.
+The proofs stop there. It's only tested that the SVG shows that walk, those borders and lanes, and
+those counts, and that the search for a town succeeds.
 
 ## What's checked on every run
 
