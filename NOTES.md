@@ -2,10 +2,11 @@
 
 ## Open questions about the spec
 - **Must every shortest walk double back several times, or only the key's?** Today it's only the
-  key's. Nearly every town has other walks of the same length, and one of them doubles back fewer
-  than three times in 79 of the first 400 small towns, 3 of 150 medium ones and none of 50 large
-  ones. In small No. 85 and medium No. 140, one does so only once. Rejecting those towns would give
-  their seeds new ones, against rule 7, so they're kept until the owner chooses.
+  key's. Nearly every town has other walks of the same length. One of them doubles back fewer than
+  three times in 706 of the first 3,000 small towns, 30 of 2,000 medium ones and none of 400 large
+  ones. In 32 of those small towns, such as No. 85, and in medium No. 140, one does so only once.
+  Rejecting those towns would give their seeds new ones, against rule 7, so they're kept until the
+  owner chooses. That's easiest to change before any puzzle is in print.
 - **What is "passing a bell"?** Here a tower stands on a square, and rings each time that the walker
   steps onto it. The walker may turn back there, as anywhere else.
 - **What is "doubling back several times"?** Here a walk doubles back when, between one bell and the
