@@ -7,11 +7,6 @@
   ones. In 32 of those small towns, such as No. 85, and in medium No. 140, one does so only once.
   Rejecting those towns would give their seeds new ones, against rule 7, so they're kept until the
   owner chooses. That's easiest to change before any puzzle is in print.
-- **What is "passing a bell"?** Here a tower stands on a square, and rings each time that the walker
-  steps onto it. The walker may turn back there, as anywhere else.
-- **What is "doubling back several times"?** Here a walk doubles back when, between one bell and the
-  next bell or the exit, it takes three or more steps along alleys that it has already walked.
-  "Several" is at least three, and more in the larger towns.
 
 ## Rules that must always hold
 1. The key never goes through a wall, or passes a gate at the wrong hour.
@@ -21,9 +16,14 @@
 5. The pictures show the town and the walk that were solved, and where day and night share an
    alley, neither hides the other.
 6. I can tell sun gates from moon gates in a black and white newspaper.
-7. The same seed gives me the same town, so next week's key fits this week's puzzle.
+7. The same seed and size give me the same town, with the same roofs, trees and bends, so next
+   week's key fits this week's puzzle.
 
 ## Other rules
+- A tower stands on a square, and its bell rings at every step onto it. The walker may turn back
+  there, as anywhere else.
+- A walk doubles back when, between one bell and the next bell or the exit, it takes three or more
+  steps along alleys that it has already walked.
 - A seed is any whole number that fits in 64 signed bits.
 - The entrance is in the north wall and the exit in the south. The walker may leave at either hour.
 - Steps are counted from the square inside the entrance to the square inside the exit.
