@@ -61,7 +61,10 @@ those counts, and that the search for a town succeeds.
   test/read_words.py measures them in a wide one, DejaVu Serif. A still wider font may not fit.
 - Sun and moon gates differ without color: one is light and spiky, and the other dark and round.
 - A seed yields a puzzle, and the same town as it always has. test/towns/ has a whole town of each
-  size, and test/same_towns.stet has fingerprints of 77. Roofs and bends aren't pinned.
+  size, and test/same_towns.stet has fingerprints of 77.
+- A seed gives the same roofs, trees and bends as it always has. src/sheet.tests pins the looks of 98
+  seeds in each size. test/same_pictures.py pins 18 puzzles and their keys byte for byte, and
+  slow/same_pictures.sh, which is run by hand, pins 270.
 - The walker can't be stranded by a wrong turn.
 
 ## Where things are
