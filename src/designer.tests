@@ -5,8 +5,8 @@ import ./walking { Stop, first_stop, next_stops }
 
 // Counts, straight from the stops, the rings after which the walk takes three alleys or more that
 // it has taken before.
-fn returns_after_bells(puzzle: Puzzle) -> Int {
-  places = puzzle.key.map(stop => stop.place)
+fn returns_after_bells(town: Town, stops: [Stop]) -> Int {
+  places = stops.map(stop => stop.place)
   var returns = 0, old_alleys = 0
   for i in 1..places.size {
     ends = [places[i - 1], places[i]]
@@ -15,7 +15,7 @@ fn returns_after_bells(puzzle: Puzzle) -> Int {
       if old_alleys == 3 { returns += 1 }
     }
 
-    if puzzle.town.has_bell(places[i]) { old_alleys = 0 }
+    if town.has_bell(places[i]) { old_alleys = 0 }
   }
 
   returns
@@ -24,7 +24,7 @@ fn returns_after_bells(puzzle: Puzzle) -> Int {
 fn check_design(seed: Int, size: TownSize) {
   puzzle = design(seed, size)
   town = puzzle.town
-  expect returns_after_bells(puzzle) >= max(3, size.double_backs)
+  expect returns_after_bells(town, puzzle.key) >= max(3, size.double_backs)
   expect puzzle.step_count() > town.places().size
   for gate in [Way.sun_gate, Way.moon_gate] {
     expect town.borders().count(((from, to)) => town.way(from, to) == gate) == size.gate_pairs
@@ -50,6 +50,27 @@ test "a small town is long to cross, doubles back, and strands nobody" {
 test "so are the larger towns" {
   set_time_limit(120s)
   check_design(1, each(TownSize.medium, TownSize.large))
+}
+
+// Follows compass letters from the entrance. Returns none if a wall or a gate is in the way.
+fn walked(town: Town, headings: Str) -> List<Stop>? {
+  var stops: List<Stop> = [first_stop(town)]
+  for letter in headings.replace(" ", "").bytes {
+    heading = "NESW".find(letter) else panic("a heading is a compass letter")
+    stops.push(try next_stops(town, stops[stops.size - 1])[heading])
+  }
+
+  stops
+}
+
+test "a walk that doubles back only once is no perfect answer to small No. 85" {
+  set_time_limit(120s)
+  puzzle = design(85, :small)
+  walk = walked(puzzle.town, "ESWWSWWNWS NNEEESSENEESWSWWWSWWSSEEENN SEEENNWWSE WSSEE")
+  expect not (walk is some(stops)
+    and stops.size == puzzle.key.size
+    and stops[stops.size - 1].place == puzzle.town.exit
+    and returns_after_bells(puzzle.town, stops) == 1)
 }
 
 test "a seed always gives the same town, and the next seed another" {
