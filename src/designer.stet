@@ -6,6 +6,7 @@ import ./puzzle { Puzzle }
 import ./route { Route, never_overlaps, times_doubled_back }
 import ./solver { shortest_crossing }
 import ./town { Place, Town }
+import ./walking { Stop, is_crossing }
 
 // About a third of all layouts make a good puzzle, so this many failures would mean a bug.
 const max_layouts = 100
@@ -25,6 +26,15 @@ pub fn design(seed: Int, size: TownSize) -> Puzzle {
   // Whatever the table of sizes says, "several times" is at least three.
   claim if succeeds {
     times_doubled_back(result.key, result.key.size - 1) >= max(3, size.double_backs)
+  }
+
+  // However a reader crosses the town in the fewest steps, they double back at least three times.
+  claim if succeeds {
+    every walk: [Stop] {
+      if is_crossing(result.town, walk) and walk.size <= result.key.size {
+        times_doubled_back(walk, walk.size - 1) >= 3
+      }
+    }
   }
 
   claim if succeeds { never_overlaps(result.key) }

@@ -1,30 +1,14 @@
 import graph
+import ./reader { fewest_returns, neighbors, returns_after_bells }
 import ./sketches { sketch }
 import ./town { Way }
 import ./walking { Stop, first_stop, next_stops }
-
-// Counts, straight from the stops, the rings after which the walk takes three alleys or more that
-// it has taken before.
-fn returns_after_bells(town: Town, stops: [Stop]) -> Int {
-  places = stops.map(stop => stop.place)
-  var returns = 0, old_alleys = 0
-  for i in 1..places.size {
-    ends = [places[i - 1], places[i]]
-    if any j in 1..i { ends.has(places[j - 1]) and ends.has(places[j]) } {
-      old_alleys += 1
-      if old_alleys == 3 { returns += 1 }
-    }
-
-    if town.has_bell(places[i]) { old_alleys = 0 }
-  }
-
-  returns
-}
 
 fn check_design(seed: Int, size: TownSize) {
   puzzle = design(seed, size)
   town = puzzle.town
   expect returns_after_bells(town, puzzle.key) >= max(3, size.double_backs)
+  expect fewest_returns(town) is some(returns) and returns >= 3
   expect puzzle.step_count() > town.places().size
   for gate in [Way.sun_gate, Way.moon_gate] {
     expect town.borders().count(((from, to)) => town.way(from, to) == gate) == size.gate_pairs
@@ -38,10 +22,6 @@ fn check_design(seed: Int, size: TownSize) {
   }
 }
 
-fn neighbors(town: Town, stop: Stop) -> List<Stop> {
-  next_stops(town, stop).filter_map(next => next)
-}
-
 test "a small town is long to cross, doubles back, and strands nobody" {
   set_time_limit(120s)
   check_design(each(0, 1, 2, -1, Int.max_value(), Int.min_value()), :small)
@@ -50,6 +30,21 @@ test "a small town is long to cross, doubles back, and strands nobody" {
 test "so are the larger towns" {
   set_time_limit(120s)
   check_design(1, each(TownSize.medium, TownSize.large))
+}
+
+test "so are the towns whose first good key ties with an easier walk" {
+  set_time_limit(120s)
+  (seed, size) = each((85, TownSize.small), (140, TownSize.medium))
+  check_design(seed, size)
+}
+
+test "a town is kept if its easiest perfect answer still doubles back three times" {
+  set_time_limit(120s)
+  (seed, size, steps, fewest) =
+    each((14, TownSize.small, 59, 3), (1, TownSize.medium, 108, 3), (4, TownSize.large, 163, 4))
+  puzzle = design(seed, size)
+  expect puzzle.step_count() == steps and fewest_returns(puzzle.town) == fewest
+  expect returns_after_bells(puzzle.town, puzzle.key) > fewest
 }
 
 // Follows compass letters from the entrance. Returns none if a wall or a gate is in the way.

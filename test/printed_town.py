@@ -1,7 +1,7 @@
 """Reads a town from a gray print of its puzzle. Like a reader, it learns the signs from the legend.
 Lengths are in the map's own units, in which a step is 72 long and an alley is 40 wide."""
 import math
-from collections import deque
+from collections import defaultdict, deque
 
 from picture import place, ring
 
@@ -159,6 +159,29 @@ class Town:
                         seen.add(state)
                         queue.append((*state, steps + 1))
         return None
+
+    def shortest_walks(self):
+        """Returns every walk that crosses the town in the fewest steps, as a list of squares."""
+        walks, seen = {(self.entrance, True): [[self.entrance]]}, set()
+        while walks and all(here != self.exit for here, _ in walks):
+            seen.update(walks)
+            longer = defaultdict(list)
+            for (here, is_day), ways_here in walks.items():
+                for there in (here + heading for heading in HEADINGS):
+                    state = (there, is_day != (there in self.bells))
+                    if self.lets_through(here, there, is_day) and state not in seen:
+                        longer[state] += [walk + [there] for walk in ways_here]
+            walks = longer
+        return walks.get((self.exit, True), []) + walks.get((self.exit, False), [])
+
+    def double_backs(self, walk):
+        walked, retraced = set(), [0]
+        for a, b in zip(walk, walk[1:]):
+            retraced[-1] += frozenset((a, b)) in walked
+            walked.add(frozenset((a, b)))
+            if b in self.bells:
+                retraced.append(0)
+        return sum(steps >= 3 for steps in retraced)
 
     def sketch(self):
         """Draws the town in the letters that src/sketches.tests reads."""

@@ -26,6 +26,8 @@ def check(seed, size):
     suns, moons = len(town.signs["Sun gate"]), len(town.signs["Moon gate"])
     assert suns == moons == gates, f"the map shows {suns} suns and {moons} moons"
     assert town.fewest_steps(may_ring=False) is None, "the town needs no bell"
+    fewest = min(map(town.double_backs, town.shortest_walks()))
+    assert fewest >= 3, f"a shortest walk doubles back only {fewest} times"
 
     steps = town.fewest_steps(may_ring=True)
     subtitle = f"No. {seed} ({side} × {side}) · Can you cross the town in {steps} steps?"
