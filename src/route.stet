@@ -158,3 +158,30 @@ pub spec fn times_doubled_back(stops: [Stop], steps: Int) -> Int {
   is_third = retraces(stops, steps - 1) and retraced_in_stretch(stops, steps) == 3
   times_doubled_back(stops, steps - 1) + Int(is_third)
 }
+
+pub spec fn begins_with(walk: [Stop], start: [Stop]) -> Bool {
+  start.size <= walk.size and every i, stop in start { walk[i] == stop }
+}
+
+// However a walk goes on, it keeps the double backs that it made at the start.
+pub proof fn double_backs_stay_counted(start: [Stop], walk: [Stop], early: Int, late: Int) {
+  require begins_with(walk, start), 0 <= early < start.size, early <= late
+  claim times_doubled_back(start, early) <= times_doubled_back(walk, late)
+
+  if late > early {
+    double_backs_stay_counted(start, walk, early, late - 1)
+  } else {
+    counts_agree(start, walk, early)
+  }
+}
+
+proof fn counts_agree(start: [Stop], walk: [Stop], steps: Int) {
+  require begins_with(walk, start), 0 <= steps < start.size
+  claim retraced_in_stretch(start, steps) == retraced_in_stretch(walk, steps)
+  claim times_doubled_back(start, steps) == times_doubled_back(walk, steps)
+
+  if steps > 0 {
+    counts_agree(start, walk, steps - 1)
+    prove retraces(start, steps - 1) == retraces(walk, steps - 1)
+  }
+}

@@ -1,0 +1,113 @@
+// Searches all the crossings of one length, such as those that tie with a key, for one that doubles
+// back too seldom.
+import ./route { Route, begins_with, double_backs_stay_counted, is_unbroken, times_doubled_back }
+import ./town { Place, Town }
+import ./walking { Hour, Stop, first_stop, is_crossing, is_step, is_walk, next_stops }
+
+// A crossing with just this many steps, which doubles back fewer than `enough` times.
+pub spec fn is_easy_crossing(town: Town, steps: Int, enough: Int, walk: [Stop]) -> Bool {
+  is_crossing(town, walk) and walk.size == steps + 1 and times_doubled_back(walk, steps) < enough
+}
+
+pub fn find_easy_crossing(town: Town, steps: Int, enough: Int) -> List<Stop>? {
+  require steps >= 0
+  claim if result is some(walk) { is_easy_crossing(town, steps, enough, walk) }
+  claim every walk: [Stop] {
+    if is_easy_crossing(town, steps, enough, walk) { result is not none }
+  }
+
+  finish_easily(town, stops_by_steps_left(town, steps), enough, [first_stop(town)])
+}
+
+// Item n has the stops from which a walker can be at the exit after just n more steps.
+fn stops_by_steps_left(town: Town, steps: Int) -> List<Set<Stop>> {
+  proved require steps >= 0
+  claim result.size == steps + 1 and counts_down(town, result)
+
+  var rings: List<Set<Stop>> = [Set.of(at_either_hour(town.exit))]
+  stops = town.places().flat_map(place => at_either_hour(place))
+  prove every stop: Stop {
+    if stop.place.is_within(town.side) { stops.has(stop) }
+  }
+
+  for n in 0..steps {
+    invariant rings.size == n + 1 and counts_down(town, rings)
+
+    rings.push(one_step_before(town, stops, rings[n]))
+  }
+
+  rings
+}
+
+fn at_either_hour(place: Place) -> List<Stop> {
+  claim every stop: Stop { result.has(stop) == (stop.place == place) }
+
+  [Stop { place, hour: :day }, Stop { place, hour: :night }]
+}
+
+fn one_step_before(town: Town, stops: [Stop], ring: Set<Stop>) -> Set<Stop> {
+  claim every from: Stop, to: Stop {
+    if stops.has(from) and is_step(town, from, to) and ring.has(to) { result.has(from) }
+  }
+
+  Set.of(
+    stops.filter(from => next_stops(town, from).any(next => next is some(to) and ring.has(to)))
+  )
+}
+
+// The first ring is the exit, and each other has every stop that's a step before the one inside it.
+spec fn counts_down(town: Town, rings: [Set<Stop>]) -> Bool {
+  rings.size > 0
+    and (every stop: Stop { rings[0].has(stop) == (stop.place == town.exit) })
+    and every n in 1..rings.size, from: Stop, to: Stop {
+      if is_step(town, from, to) and rings[n - 1].has(to) { rings[n].has(from) }
+    }
+}
+
+// Tries each way of going on from `start`. It gives one up as soon as that can't reach the exit in
+// time, or has doubled back enough, so it looks at few of a large town's many ties.
+fn finish_easily(town: Town, rings: [Set<Stop>], enough: Int, start: [Stop]) -> List<Stop>? {
+  proved require counts_down(town, rings) and is_walk(town, start) and start.size <= rings.size
+  claim if result is some(walk) { is_easy_crossing(town, rings.size - 1, enough, walk) }
+  claim every walk: [Stop] {
+    if is_easy_crossing(town, rings.size - 1, enough, walk) and begins_with(walk, start) {
+      result is not none
+    }
+  }
+
+  here = start[start.size - 1]
+  steps_left = rings.size - start.size
+  prove is_unbroken(start)
+  prove every walk: [Stop] {
+    if is_easy_crossing(town, rings.size - 1, enough, walk) and begins_with(walk, start) {
+      rings[steps_left].has(here) and times_doubled_back(start, start.size - 1) < enough
+    }
+  } by {
+    keeps_to_the_rings(town, rings, walk, steps_left)
+    double_backs_stay_counted(start, walk, start.size - 1, rings.size - 1)
+  }
+
+  if not rings[steps_left].has(here) or Route.of(start).double_backs() >= enough { return none }
+  if steps_left == 0 { return copy start }
+  options = next_stops(town, here)
+  for at, option in options {
+    invariant every walk: [Stop] {
+      if is_easy_crossing(town, rings.size - 1, enough, walk) and begins_with(walk, start) {
+        not options[..at].has(some(walk[start.size]))
+      }
+    }
+
+    to = option else continue
+    if finish_easily(town, rings, enough, start + [to]) is some(walk) { return walk }
+  }
+
+  none
+}
+
+proof fn keeps_to_the_rings(town: Town, rings: [Set<Stop>], walk: [Stop], steps_left: Int) {
+  require counts_down(town, rings) and is_crossing(town, walk)
+  require 0 <= steps_left < rings.size and steps_left < walk.size
+  claim rings[steps_left].has(walk[walk.size - 1 - steps_left])
+
+  if steps_left > 0 { keeps_to_the_rings(town, rings, walk, steps_left - 1) }
+}
