@@ -1,18 +1,14 @@
 # Notes
 
 ## Open questions about the spec
-- **Must every shortest walk double back several times, or only the key's?** Today it's only the
-  key's. Nearly every town has other walks of the same length. One of them doubles back fewer than
-  three times in 706 of the first 3,000 small towns, 30 of 2,000 medium ones and none of 400 large
-  ones. In 32 of those small towns, such as No. 85, and in medium No. 140, one does so only once.
-  Rejecting those towns would give their seeds new ones, against rule 7, so they're kept until the
-  owner chooses. That's easiest to change before any puzzle is in print.
+None.
 
 ## Rules that must always hold
 1. The key never goes through a wall, or passes a gate at the wrong hour.
 2. The key's step count is the true minimum: no reader can write in with a shorter walk.
 3. Nobody can cross a printed town without ringing a bell.
-4. The shortest walk doubles back several times.
+4. However a reader crosses a printed town in the fewest steps, and at whichever hour they leave,
+   they double back at least three times. The key does so 3, 4 or 6 times or more, by its size.
 5. The pictures show the town and the walk that were solved, and where day and night share an
    alley, neither hides the other.
 6. I can tell sun gates from moon gates in a black and white newspaper.

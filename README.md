@@ -5,8 +5,9 @@ draws the puzzle or its key as SVG.
 
 The walker enters by day. Sun gates open only by day and moon gates only by night, and stepping onto
 a bell tower swaps the two. The program moves gates about until the shortest walk has more steps
-than the town has squares, and doubles back several times. The key draws day as a light line and
-night as a dark one, side by side where they share an alley, and numbers the stretches in order.
+than the town has squares, and doubles back several times. Other walks may tie with it, but each of
+them doubles back at least three times too. The key draws day as a light line and night as a dark
+one, side by side where they share an alley, and numbers the stretches in order.
 
 ## Running it
 
@@ -15,7 +16,7 @@ night as a dark one, side by side where they share an alley, and numbers the str
     tmp/main 42 --key -o key.svg          # the same seed and size give the same town
     tmp/main 7 --size large > large.svg   # without -o, it prints the picture
 
-| `--size` | Squares | Bells | Gates | Doubles back | Typical walk | Typical time to make |
+| `--size` | Squares | Bells | Gates | The key doubles back | Typical walk | Typical time to make |
 |-|-|-|-|-|-|-|
 | small | 7 × 7 | 5 | 20 | 3 or more times | 58 steps | 0.1 s |
 | medium (default) | 9 × 9 | 7 | 34 | 4 or more times | 96 steps | 0.2 s |
@@ -36,6 +37,8 @@ For every town, by the rules in src/walking.stet:
 - Splitting a walk into stretches of day and night keeps every step, in order and at its own hour.
 - The town's list of borders misses no wall or gate.
 - A walk's double backs are counted rightly, as NOTES.md defines them.
+- The search through the walks that tie with the key misses none that doubles back too seldom, at
+  either hour, and reports no other kind.
 - If a walk never takes an alley twice at the same hour, two steps that share an alley are given its
   two different lanes.
 
@@ -45,15 +48,18 @@ those counts, and that the search for a town succeeds.
 ## What's checked on every run
 
 - The key doubles back often enough, has more steps than the town has squares, and never takes an
-  alley twice at the same hour. It's proved that the designer returns no puzzle that fails these.
-  They're about the key alone: another walk of the same length may double back less (see NOTES.md).
+  alley twice at the same hour.
+- Every walk that crosses the town in the fewest steps doubles back at least three times.
+
+A town that fails one of these is dropped, and the seed goes on to its next layout. It's proved that
+the designer returns no puzzle that fails them.
 
 ## What's only tested
 
 - The pictures show the town and the walk that were solved. Two scripts look at three towns of each
   size in gray, and ignore class names.
   - test/read_puzzle.py learns the signs from the legend, finds them on the map, and solves the maze.
-    It checks the walls, the rampart and every printed word.
+    It checks the walls, the rampart, every printed word, and each shortest walk's double backs.
   - test/read_key.py follows the numbered lines through that maze. It checks their shades, arrows and
     numbers, the list below the map, and that neither line hides the other in a shared alley.
     Every stretch must have an arrow, and no sign may hide one.
@@ -73,5 +79,5 @@ those counts, and that the search for a town succeeds.
 |-|-|
 | town, walking | The map, and the rules of walking it |
 | solver, puzzle | The search over place and hour, and the towns that it accepts |
-| layout, route, designer | Laying out alleys, measuring a walk, and moving gates |
+| layout, route, ties, designer | Laying out alleys, measuring a walk and those that tie with it, and moving gates |
 | plan, palette, scenery, symbols, lanes, sheet | The pictures |

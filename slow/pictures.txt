@@ -1,10 +1,10 @@
-small 1 40deb42125d6 9994524998db
+small 1 8bef4b70b18c bd15032fd9fd
 small 2 42891bafe455 0f96ae0ad33c
 small 3 a8a9a7851740 64bfa62cee26
 small 4 1cd358fb4337 df3e922bcc56
 small 5 64f5f40189fe 8803261f0aa5
-small 6 cfaae19bda23 a07beacdebae
-small 7 7b2ee44cd52d 5e647aab0dfc
+small 6 296117b81fe0 7c459127ce55
+small 7 887bfd902a51 b73245391895
 small 8 a99f040f5494 e7c392ea118c
 small 9 40bf978279d7 f07eaac3eb05
 small 10 055b0ebe4a93 ff5997f04586
@@ -16,30 +16,30 @@ small 15 8f94415454cc 6c932fd5b1a6
 small 16 b86aee241b02 0ac3b623409c
 small 17 e902099479ef 4e2d9d2ffa0f
 small 18 39cad49cff7a 724b18b2cc30
-small 19 aeed1b69297b 4067dd2e00ff
+small 19 f401d0841f54 b7d8abaed982
 small 20 5db31307e4d5 a34a5c0e0e7b
 small 21 5ccb052bf9a0 852c6edc4074
 small 22 45ddc739d080 876d25b29140
 small 23 b96c56bdd868 df756a65c900
 small 24 773c73e02072 12ac5c2f49ba
 small 25 f7ef69251b6d f33c1bfa08fc
-small 26 bec195f887ea 50009385788a
+small 26 bb42f0bce36d 94a79c39cdb7
 small 27 726e00fe71da 4da21a237b53
 small 28 e352dead77cd 8d9127674ce3
 small 29 d4298e7185eb faf7d1bafdd7
 small 30 8571bbd87ddc 76dc720f239f
-small 31 e5a878031dae d75923599698
+small 31 056eca074282 24a9f9f1ccf9
 small 32 e45821f4ca38 b90acb4feada
 small 33 7d4f0d7eefa5 b492b65814e4
 small 34 f0d61b815cef ba5bb99dd3d4
 small 35 2390e263d457 38e8e1c7f1b8
 small 36 6b56ca94533e 13848ebcb53a
-small 37 f28de2fea078 f67da7304fa5
+small 37 fcfb90be44f4 7ddbd86c78a4
 small 38 036beaa48a23 26498895ff8a
 small 39 858700bff71d 0b4e31f5d6af
 small 40 c8b8bd2dda1e b943474ef810
 small 41 e7554846cfb7 77f025aec7e4
-small 42 826e71ad5375 0d1fa6ad0f72
+small 42 a6e9e0de0685 6f3209db198a
 small 43 f55374ff8546 2b6c5114ff9a
 small 44 c7a60d6af2fb ade9b5f979de
 small 45 2b711151cd83 ab43bf12d54e
@@ -52,13 +52,13 @@ small 51 57f4986f4379 9a77dd36e473
 small 52 3098b55a9c02 08aaa0d8108d
 small 53 36743ff46174 55e9093fc2bf
 small 54 5469475e232d bd3fb5eb825e
-small 55 d78352a7b947 d05b2abbad51
+small 55 fd5d897c3cea c288cbc50d19
 small 56 19d860bed151 c169846c2d15
 small 57 3bf36f643ec1 3ee722a4162b
 small 58 87a9000b9ffc 57fb20c31e2f
 small 59 b2f2f5adc06e 9c379b3f388d
 small 60 f32d7835028b 829ab7c5ad32
-small 61 069211f2d8ba 58983a8ba516
+small 61 35890dc3477e c239e21c5d71
 small 62 bc4291c7890b a7241d337a37
 small 63 86724193edce 86fb17ccc22b
 small 64 ede43fb2d9a1 91d80479d29e
@@ -70,19 +70,19 @@ small 69 8860fe81b842 8991e0a17092
 small 70 b34244ae1504 b90c65e8cbd3
 small 71 96bee431c635 95206aa174c8
 small 72 393fdd00d75c 87d636cfdb4d
-small 73 d3131df03530 5e63142b18ee
+small 73 f0e0cf0e6ee9 02d27c85ed6d
 small 74 1858727f27b9 e30c5c2d3f7c
 small 75 ff7512a9141c 9e57a6e61b54
 small 76 a67cda6849d1 b67d2dbdc21d
 small 77 43a66215bc23 0ec5a878eb22
-small 78 b70c554afac4 daf43ed7d65f
+small 78 2474142e2815 ff2261fc557f
 small 79 c615985cf09f 51b3542f903b
-small 80 c9eb37d3635a eda8081d5b61
-small 81 f9c99df85664 3550980a3992
+small 80 ecb0e31c9a2f e8f9cb368027
+small 81 7e83f40ef9c4 e6e21637e971
 small 82 73ebf8635029 142158ade9a2
-small 83 a97dbd4f22dd b10526468096
-small 84 79146284f41c cd74fb1d33fd
-small 85 9ed847fd2c7e 8844c3636fee
+small 83 095ed344dc66 a9b3255e33a8
+small 84 a14628e10af9 bdde7cc85055
+small 85 656d35483e4b 7232f12dcc48
 small 86 5e1a2844707a 2664641b0667
 small 87 2269c8e28935 f3de071025c3
 small 88 26aebfd329c8 9cba787ab727
@@ -128,7 +128,7 @@ medium 27 d2e466f3da6b 4f63dc150380
 medium 28 0c1fac33e7c0 61f23c5c5424
 medium 29 a3474e6ade51 aabfe3926119
 medium 30 a6a0e5ad70d2 a1cf24906d04
-medium 31 630e11c59c88 3ce1bf32c7ac
+medium 31 c6ccf5fb6b53 addb32becb01
 medium 32 67aa474c951d a76557bf1341
 medium 33 35ef0cd27706 57cc79ff8634
 medium 34 034b39a708cb 89eee4cb4666
@@ -237,10 +237,10 @@ medium 136 483743df6bae 628b9cd1a498
 medium 137 e6ce30029cdd b8d7012c8860
 medium 138 923170edb9a5 d498b2829c3e
 medium 139 8c19f3bdbace 60ce4a753c6a
-medium 140 c744d24af0a2 3eda056906a3
+medium 140 0db166e8ec8e a03633a1b375
 medium 141 e0908971faa7 8eee4e125e5f
 medium 142 45057655f6c8 747e02d70e6f
-medium 143 ef2b48193214 ad21dd35e379
+medium 143 e64a280980aa c70459c8fa85
 medium 144 00b6223b7692 0068ac7e0f43
 medium 145 879a4896f471 1baff629dbc3
 medium 146 6682f81aec23 16d51312d6c2

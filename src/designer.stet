@@ -5,6 +5,7 @@ import ./layout { TownSize, clear_of_towers, lay_out }
 import ./puzzle { Puzzle }
 import ./route { Route, never_overlaps, times_doubled_back }
 import ./solver { shortest_crossing }
+import ./ties { find_easy_crossing }
 import ./town { Place, Town }
 import ./walking { Stop, is_crossing }
 
@@ -15,6 +16,9 @@ const moves_per_site = 200
 // At first the search accepts a move that loses up to this much score, so that it can leave a dead
 // end. The allowance shrinks to nothing. It's all in whole numbers, so every machine agrees.
 const first_allowance = 10
+
+// Every walk that ties with the key has to double back this often, whatever the town's size.
+const min_double_backs = 3
 
 const no_crossing_score = -1_000_000
 
@@ -57,6 +61,7 @@ fn is_good_enough(puzzle: Puzzle, size: TownSize) -> Bool {
   route.double_backs() >= size.double_backs
     and route.overlaps() == 0
     and puzzle.step_count() > puzzle.town.side * puzzle.town.side
+    and find_easy_crossing(puzzle.town, puzzle.step_count(), min_double_backs) is none
 }
 
 // Scatters the gates, moves them one or two at a time, and returns the best town that it met.

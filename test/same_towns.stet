@@ -8,7 +8,7 @@ import /src/town { Place, Town, Way }
 
 // Each size has its first few seeds, and the three oddest.
 const pins: List<(TownSize, Int, Text)> = [
-  (:small, 50, "88053c3f6f0a578c"),
+  (:small, 50, "115d50d8b35a5eba"),
   (:medium, 15, "5393d5cf37d84c6b"),
   (:large, 3, "3d8a6003fd56dc53"),
 ]

@@ -1,13 +1,13 @@
-. A-.-.-.-. B
-| m   |   m |
-. .-.s. .-.s.
-| s | s m s |
-.-.-. .-. .-.
-|     m   |
-.m.-B .s.-. B
-| |   | m   |
-.-.m.s.-.s.-.
-s         m m
-.m.-. B-.-.-.
-    |   |   s
-B-.-.-.-. Z-.
+B .-.-. A-.-.
+| | | | |   |
+.-. .-.-. .m.
+|   m   s |
+. B . .-.m. B
+m | s   m s |
+.s. .-.-.s.-.
+  |     | m m
+.-. B-. .-.-.
+|     |     |
+.-.-.m.-.-. .
+  s   s | s s
+B-.mZm.s.-.-.
