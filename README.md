@@ -22,7 +22,7 @@ one, side by side where they share an alley, and numbers the stretches in order.
 | medium (default) | 9 × 9 | 7 | 34 | 4 or more times | 96 steps | 0.2 s |
 | large | 12 × 12 | 10 | 60 | 6 or more times | 174 steps | 0.7 s |
 
-It exits with 2 for a wrong command line, with 3 if the picture can't be written, and with 1 if a
+It exits with 2 for a wrong command line, with 3 if the picture can't be written, and with 1 if two
 hundred layouts in a row make no good puzzle, which no seed has been seen to do.
 
 ## What's proved

@@ -9,8 +9,9 @@ import ./ties { find_easy_crossing }
 import ./town { Place, Town }
 import ./walking { Stop, is_crossing }
 
-// About a third of all layouts make a good puzzle, so this many failures would mean a bug.
-const max_layouts = 100
+// Over a quarter of all layouts make a good puzzle, in every size. At that rate, not one of the
+// 2^64 seeds is likely to fail this many times, so that would mean a bug.
+const max_layouts = 200
 const moves_per_site = 200
 
 // At first the search accepts a move that loses up to this much score, so that it can leave a dead
