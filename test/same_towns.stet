@@ -1,6 +1,7 @@
 // Pins many seeds' towns, since a small change to the search may touch only a few of them. If this
 // fails, a puzzle that's already in print has lost its key. Mend the code, not the fingerprint.
 import codec
+import cores
 import sha256
 import /src/designer { design }
 import /src/layout { TownSize }
@@ -17,13 +18,12 @@ fn main() -> u8 {
   var exit_code: u8 = 0
   for (size, count, pinned) in pins {
     seeds = List.filled_by(count, seed => seed) + [-1, Int.min_value(), Int.max_value()]
-    var towns = ""
-    for seed in seeds {
+    towns = cores.map(seeds, seed => {
       puzzle = design(seed, size) catch _ { panic("every pinned seed makes a puzzle") }
-      towns.add(spelled(puzzle.town))
-    }
+      spelled(puzzle.town)
+    })
 
-    found = codec.hex(sha256.sha256(towns)[..8])
+    found = codec.hex(sha256.sha256(towns.join(""))[..8])
     if found != pinned {
       Console.print("the {size} towns have changed: their fingerprint is {found}, not {pinned}")
       exit_code = 1
