@@ -180,8 +180,5 @@ proof fn counts_agree(start: [Stop], walk: [Stop], steps: Int) {
   claim retraced_in_stretch(start, steps) == retraced_in_stretch(walk, steps)
   claim times_doubled_back(start, steps) == times_doubled_back(walk, steps)
 
-  if steps > 0 {
-    counts_agree(start, walk, steps - 1)
-    prove retraces(start, steps - 1) == retraces(walk, steps - 1)
-  }
+  if steps > 0 { counts_agree(start, walk, steps - 1) }
 }

@@ -1,8 +1,8 @@
 // Searches all the crossings of one length, such as those that tie with a key, for one that doubles
 // back too seldom.
-import ./route { Route, begins_with, double_backs_stay_counted, is_unbroken, times_doubled_back }
+import ./route { Route, begins_with, double_backs_stay_counted, times_doubled_back }
 import ./town { Place, Town }
-import ./walking { Hour, Stop, first_stop, is_crossing, is_step, is_walk, next_stops }
+import ./walking { Stop, first_stop, is_crossing, is_step, is_walk, next_stops }
 
 // A crossing with just this many steps, which doubles back fewer than `enough` times.
 pub spec fn is_easy_crossing(town: Town, steps: Int, enough: Int, walk: [Stop]) -> Bool {
@@ -77,7 +77,6 @@ fn finish_easily(town: Town, rings: [Set<Stop>], enough: Int, start: [Stop]) -> 
 
   here = start[start.size - 1]
   steps_left = rings.size - start.size
-  prove is_unbroken(start)
   prove every walk: [Stop] {
     if is_easy_crossing(town, rings.size - 1, enough, walk) and begins_with(walk, start) {
       rings[steps_left].has(here) and times_doubled_back(start, start.size - 1) < enough

@@ -22,7 +22,7 @@ test "a loop is an easy way back from a bell" {
 
 test "an easy walk is found whichever hour it ends at" {
   // A walk to the far bell and back ends by night. It ties with the loop, which may have a bell.
-  (corner, hour) = each((".", Hour.day), ("B", Hour.night))
+  (corner, hour) = each((".", walking.Hour.day), ("B", walking.Hour.night))
   town = sketch("""
     ZmA-.-.-B
     | |
