@@ -14,6 +14,11 @@ None.
 6. I can tell sun gates from moon gates in a black and white newspaper.
 7. The same seed and size give me the same town, with the same roofs, trees and bends, so next
    week's key fits this week's puzzle.
+8. An entry is marked perfect exactly when it crosses the town by the printed rules in the fewest
+   steps, whether or not it's the key's walk.
+9. The key in words is the walk that the key draws, and its moves, sent in as an entry, are marked
+   perfect.
+10. No entry, however long or garbled, stops the marking or changes another's mark.
 
 ## Other rules
 - A tower stands on a square, and its bell rings at every step onto it. The walker may turn back
@@ -26,4 +31,10 @@ None.
 - The puzzle prints the fewest steps as a target. Other walks may tie with the key's.
 - A town has as many sun gates as moon gates. Some gates and bells are only decoys.
 - No gate stands beside a tower, and no tower beside another, the entrance or the exit.
-- `--out` replaces a file that's already there.
+- `--out` replaces a file that's already there, even the one that `--mark` has just read.
+- The contest's compass and note go below the rules, and are the same for every town.
+- A count may have zeros in front, so `03W` is `3W`.
+- A line of entries is blank if it has only spaces and tabs. A byte order mark at the top of the
+  file is ignored.
+- A label is printed as it was written, but with � for bytes that aren't UTF-8, and for the control
+  characters that could make a terminal redraw other marks: escape, shift out and U+0080 to U+009F.
