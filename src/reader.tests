@@ -18,6 +18,19 @@ pub fn perfect_answers(town: Town) -> List<List<Stop>> {
   []
 }
 
+// Spreads out from a stop until the exit is reached, or there's nowhere new to go.
+pub fn steps_to_finish(town: Town, from: Stop) -> Int? {
+  var reached = Set.of([from]), steps = 0
+  while not reached.any(stop => stop.place == town.exit) {
+    onward = reached.keys().flat_map(stop => neighbors(town, stop))
+    if onward.all(stop => reached.has(stop)) { return none }
+    reached.extend(onward)
+    steps += 1
+  }
+
+  steps
+}
+
 pub fn neighbors(town: Town, stop: Stop) -> List<Stop> {
   next_stops(town, stop).filter_map(next => next)
 }

@@ -1,4 +1,5 @@
 // Ways for tests to make towns.
+import random
 import ./town { Place, Town, Way }
 
 pub fn at(column: Int, row: Int) -> Place { Place { column, row } }
@@ -23,6 +24,23 @@ pub fn sketch(drawing: Str) -> Town {
     }
 
     town.set_way(from, to, way)
+  }
+
+  town
+}
+
+// A little town with its gates and bells anywhere, so it may strand a walker, or have no way
+// across.
+pub fn scattered(seed: Int) -> Town {
+  var rng = random.new(seed)
+  side = rng.between(2, 5)
+  var town = Town(side, at(rng.below(side), 0), at(rng.below(side), side - 1))
+  for (from, to) in town.borders() {
+    town.set_way(from, to, [Way.open, :open, :wall, :sun_gate, :moon_gate][rng.below(5)])
+  }
+
+  for place in town.places() {
+    if rng.chance(0.2) { town.add_bell(place) }
   }
 
   town

@@ -1,7 +1,9 @@
 // Finds the shortest way across a town. The search is breadth first, over both place and hour, so
 // it can come to a square twice.
 import ./town { Town, max_side }
-import ./walking { Hour, Stop, first_stop, is_crossing, is_step, is_walk, next_stops, rings_a_bell }
+import ./walking {
+  Hour, Stop, first_stop, is_crossing, is_finish, is_step, is_walk_from, next_stops, rings_a_bell,
+}
 
 // Which walks a search may take.
 pub type Bells = allowed | avoided
@@ -19,11 +21,23 @@ pub fn shortest_crossing(town: Town, bells: Bells) -> List<Stop>? {
     }
   }
 
-  survey = explore(town, bells)
+  shortest_finish(town, bells, first_stop(town))
+}
+
+// The same, for a walker who is already at `start`.
+pub fn shortest_finish(town: Town, bells: Bells, start: Stop) -> List<Stop>? {
+  claim if result is some(best) { is_finish(town, start, best) and respects(town, bells, best) }
+  claim every other: [Stop] {
+    if is_finish(town, start, other) and respects(town, bells, other) {
+      result is some(best) and best.size <= other.size
+    }
+  }
+
+  survey = explore(town, bells, start)
 
   // No walk beats the survey, since none of its steps does.
   prove every other: [Stop] {
-    if is_walk(town, other) and respects(town, bells, other) {
+    if is_walk_from(town, start, other) and respects(town, bells, other) {
       survey.reaches(other[other.size - 1], other.size - 1)
     }
   }
@@ -43,7 +57,7 @@ pub fn shortest_crossing(town: Town, bells: Bells) -> List<Stop>? {
 // How the search first came to a stop.
 data Visit { steps: Int, previous: Stop } where steps >= 0
 
-type Survey { visits: [Visit?; 2 * max_side * max_side] }
+type Survey { start: Stop, visits: [Visit?; 2 * max_side * max_side] }
 
 fn slot(stop: Stop) -> Int {
   2 * (stop.place.row * max_side + stop.place.column) + Int(stop.hour)
@@ -52,6 +66,7 @@ fn slot(stop: Stop) -> Int {
 fn Survey.visit(self, stop: Stop) -> Visit? { @visits[slot(stop)] }
 
 fn Survey.record(edit self, stop: Stop, visit: Visit) {
+  claim @start == old @start
   claim every other: Stop {
     @visit(other) == if other == stop { some(visit) } else { (old self).visit(other) }
   }
@@ -59,17 +74,17 @@ fn Survey.record(edit self, stop: Stop, visit: Visit) {
   @visits[slot(stop)] = visit
 }
 
-fn explore(town: Town, bells: Bells) -> Survey {
+fn explore(town: Town, bells: Bells, start: Stop) -> Survey {
+  claim result.start == start
   claim result.is_complete(town, bells) and result.leads_back(town, bells)
 
-  start = first_stop(town)
-  var survey = Survey { visits: [none; 2 * max_side * max_side] }
+  var survey = Survey { start, visits: [none; 2 * max_side * max_side] }
   survey.record(start, Visit { steps: 0, previous: start })
   var frontier: List<Stop> = [start], steps = 0
   while not frontier.is_empty() {
     invariant steps >= 0 and survey.reaches(start, 0) and survey.leads_back(town, bells)
 
-    // The frontier is just the stops that are this many steps from the entrance.
+    // The frontier is just the stops that are this many steps from the start.
     invariant every stop: Stop { frontier.has(stop) == survey.is_at(stop, steps) }
     invariant every stop: Stop {
       if survey.visit(stop) is some(visit) { visit.steps <= steps }
@@ -146,7 +161,7 @@ fn spread(town: Town, bells: Bells, visit: Visit, edit survey: Survey, edit foun
 
 fn trace_back(town: Town, bells: Bells, survey: Survey, last: Stop) -> List<Stop> {
   proved require survey.leads_back(town, bells) and survey.visit(last) is not none
-  claim is_walk(town, result) and respects(town, bells, result)
+  claim is_walk_from(town, survey.start, result) and respects(town, bells, result)
   claim result[result.size - 1] == last and survey.is_at(last, result.size - 1)
 
   arrival = survey.visit(last) else panic("the last stop was visited")
@@ -176,19 +191,19 @@ spec fn Survey.reaches(self, stop: Stop, max_steps: Int) -> Bool {
 
 // No step leads anywhere sooner than the survey says.
 spec fn Survey.is_complete(self, town: Town, bells: Bells) -> Bool {
-  @reaches(first_stop(town), 0) and every from: Stop, to: Stop {
+  @reaches(@start, 0) and every from: Stop, to: Stop {
     if @visit(from) is some(visit) and may_step(town, bells, from, to) {
       @reaches(to, visit.steps + 1)
     }
   }
 }
 
-// Each visit but the first came by a legal step, from a stop that's one step nearer the entrance.
+// Each visit but the first came by a legal step, from a stop that's one step nearer the start.
 spec fn Survey.leads_back(self, town: Town, bells: Bells) -> Bool {
   every stop: Stop {
     if @visit(stop) is some(visit) {
       if visit.steps == 0 {
-        stop == first_stop(town)
+        stop == @start
       } else {
         may_step(town, bells, visit.previous, stop) and @is_at(visit.previous, visit.steps - 1)
       }

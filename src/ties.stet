@@ -1,8 +1,10 @@
 // Searches all the crossings of one length, such as those that tie with a key, for one that doubles
 // back too seldom.
 import ./route { Route, begins_with, double_backs_stay_counted, times_doubled_back }
-import ./town { Place, Town }
-import ./walking { Stop, first_stop, is_crossing, is_step, is_walk, next_stops }
+import ./town { Town }
+import ./walking {
+  Stop, at_either_hour, every_stop, first_stop, is_crossing, is_step, is_walk, next_stops,
+}
 
 // A crossing with just this many steps, which doubles back fewer than `enough` times.
 pub spec fn is_easy_crossing(town: Town, steps: Int, enough: Int, walk: [Stop]) -> Bool {
@@ -25,11 +27,7 @@ fn stops_by_steps_left(town: Town, steps: Int) -> List<Set<Stop>> {
   claim result.size == steps + 1 and counts_down(town, result)
 
   var rings: List<Set<Stop>> = [Set.of(at_either_hour(town.exit))]
-  stops = town.places().flat_map(place => at_either_hour(place))
-  prove every stop: Stop {
-    if stop.place.is_within(town.side) { stops.has(stop) }
-  }
-
+  stops = every_stop(town)
   for n in 0..steps {
     invariant rings.size == n + 1 and counts_down(town, rings)
 
@@ -37,12 +35,6 @@ fn stops_by_steps_left(town: Town, steps: Int) -> List<Set<Stop>> {
   }
 
   rings
-}
-
-fn at_either_hour(place: Place) -> List<Stop> {
-  claim every stop: Stop { result.has(stop) == (stop.place == place) }
-
-  [Stop { place, hour: :day }, Stop { place, hour: :night }]
 }
 
 fn one_step_before(town: Town, stops: [Stop], ring: Set<Stop>) -> Set<Stop> {

@@ -16,17 +16,25 @@ pub spec fn is_step(town: Town, from: Stop, to: Stop) -> Bool {
     and (to.hour != from.hour) == town.has_bell(to.place)
 }
 
+pub spec fn is_walk_from(town: Town, start: Stop, stops: [Stop]) -> Bool {
+  stops.size >= 1
+    and stops[0] == start
+    and every i in 1..stops.size { is_step(town, stops[i - 1], stops[i]) }
+}
+
 // A walk starts at the entrance by day.
 pub spec fn is_walk(town: Town, stops: [Stop]) -> Bool {
-  stops.size >= 1
-    and stops[0].place == town.entrance
-    and stops[0].hour == :day
-    and every i in 1..stops.size { is_step(town, stops[i - 1], stops[i]) }
+  is_walk_from(town, Stop { place: town.entrance, hour: :day }, stops)
 }
 
 // A crossing is a walk that ends at the exit, at either hour.
 pub spec fn is_crossing(town: Town, stops: [Stop]) -> Bool {
   is_walk(town, stops) and stops[stops.size - 1].place == town.exit
+}
+
+// A finish leads from any stop to the exit, at either hour.
+pub spec fn is_finish(town: Town, start: Stop, stops: [Stop]) -> Bool {
+  is_walk_from(town, start, stops) and stops[stops.size - 1].place == town.exit
 }
 
 pub spec fn rings_a_bell(town: Town, stops: [Stop]) -> Bool {
@@ -45,6 +53,20 @@ table lets_through(way: Way, hour: Hour) -> Bool {
 }
 
 pub fn first_stop(town: Town) -> Stop { Stop { place: town.entrance, hour: :day } }
+
+pub fn at_either_hour(place: Place) -> List<Stop> {
+  claim every stop: Stop { result.has(stop) == (stop.place == place) }
+
+  [Stop { place, hour: :day }, Stop { place, hour: :night }]
+}
+
+pub fn every_stop(town: Town) -> List<Stop> {
+  claim every stop: Stop {
+    if stop.place.is_within(town.side) { result.has(stop) }
+  }
+
+  town.places().flat_map(place => at_either_hour(place))
+}
 
 // Returns the stops that one step leads to, going north, east, south and west.
 pub fn next_stops(town: Town, from: Stop) -> [Stop?; 4] {
