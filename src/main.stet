@@ -1,17 +1,19 @@
-// alleys SEED [--size SIZE] [--key] [-o FILE]
+// alleys SEED [--size SIZE] [--key | --words] [-o FILE]
 import cli
 import io
 import ./designer { design }
 import ./layout { TownSize }
 import ./sheet { key_sheet, puzzle_sheet }
+import ./words { key_in_words }
 
 // Draws a maze whose gates open by day or by night, as SVG.
 data Options {
   seed: Int,                 // any whole number; the same seed and size give the same town
   size: TownSize = :medium,  // 7, 9 or 12 squares on a side
   key: Bool,                 // draw the key instead of the puzzle
-  out: cli.File?,            // save the picture here instead of printing it
-}
+  words: Bool,               // print the key in words, and count the perfect walks
+  out: cli.File?,            // save the result here instead of printing it
+} where Int(key) + Int(words) <= 1, "give only one of --key and --words"
 
 Options is cli.Cli {
   seed as "SEED", size as "-s --size", key as "-k --key", out as "-o --out"
@@ -23,13 +25,15 @@ fn main() -> u8 {
     return io.report(1, "alleys: no town from this seed made a good puzzle, so try another")
   }
 
-  picture = if options.key {
+  output = if options.key {
     key_sheet(puzzle, options.seed)
+  } else if options.words {
+    key_in_words(puzzle, options.seed)
   } else {
     puzzle_sheet(puzzle, options.seed)
   }
 
-  io.save_or_print(options.out?.path(), add => add(picture)) catch e {
+  io.save_or_print(options.out?.path(), add => add(output)) catch e {
     return io.report(3, "alleys: {e}")
   }
 

@@ -44,7 +44,7 @@ pub fn key_sheet(puzzle: Puzzle, seed: Int) -> Text {
 }
 
 // This is all that it takes to make the same town again.
-fn label(town: Town, seed: Int) -> Text { "No. {seed} ({town.side} × {town.side})" }
+pub fn label(town: Town, seed: Int) -> Text { "No. {seed} ({town.side} × {town.side})" }
 
 fn page(subtitle: Str, map: Html, footer: Html, footer_height: F64) -> Text {
   height = footer_top + footer_height

@@ -1,0 +1,45 @@
+// How a reader writes a walk, such as "S E 2S W".
+import ./town { Place }
+
+// North is up the page, where the rows have lower numbers.
+pub table Heading | letter: Char | columns: Int | rows: Int {
+  north           | 'N'          | 0            | -1
+  east            | 'E'          | 1            | 0
+  south           | 'S'          | 0            | 1
+  west            | 'W'          | -1           | 0
+}
+
+const max_count = 99
+
+pub type Count = Int where 1 <= it <= max_count
+
+// One or more steps in the same direction.
+pub data Move { count: Count, heading: Heading }
+
+pub fn Heading.leads(self, from: Place, to: Place) -> Bool {
+  to.column == from.column + @columns and to.row == from.row + @rows
+}
+
+pub fn Heading.between(from: Place, to: Place) -> Heading {
+  Heading.all.first_where(heading => heading.leads(from, to)) else panic("a step is to a neighbor")
+}
+
+// Gives like steps in a row a count.
+pub fn gather_moves(headings: [Heading]) -> List<Move> {
+  var moves = List<Move>()
+  for heading in headings {
+    if moves.last() is some(last) and last.heading == heading and last.count < max_count {
+      moves[moves.size - 1].count += 1
+    } else {
+      moves.push(Move { count: 1, heading })
+    }
+  }
+
+  moves
+}
+
+pub fn write_moves(moves: [Move]) -> Text { moves.map(move => move.text()).join(" ") }
+
+fn Move.text(self) -> Text {
+  if @count == 1 { "{@heading.letter}" } else { "{@count}{@heading.letter}" }
+}
