@@ -10,6 +10,8 @@ pub table Heading | letter: Char | columns: Int | rows: Int {
 }
 
 const max_count = 99
+const digits = ascii_set("0123456789")
+const separators = ascii_set(" \t,")
 
 pub type Count = Int where 1 <= it <= max_count
 
@@ -42,4 +44,23 @@ pub fn write_moves(moves: [Move]) -> Text { moves.map(move => move.text()).join(
 
 fn Move.text(self) -> Text {
   if @count == 1 { "{@heading.letter}" } else { "{@count}{@heading.letter}" }
+}
+
+// Returns none if the walk has a stray character, or a count that's out of range or has no letter
+// directly after it.
+pub fn read_moves(walk: [u8]) -> List<Move>? {
+  var moves = List<Move>(), at = walk.skip(0, separators)
+  while at < walk.size {
+    letter_at = walk.skip(at, digits)
+    count = if letter_at == at { 1 } else { try walk[at..letter_at].parse_digits(10) }
+    heading = try Heading.of_letter(try walk.get(letter_at))
+    moves.push(Move { count: try Count.of(count), heading })
+    at = walk.skip(letter_at + 1, separators)
+  }
+
+  moves
+}
+
+fn Heading.of_letter(letter: u8) -> Heading? {
+  Heading.all.first_where(heading => heading.letter == Char(letter.upper_ascii()))
 }
