@@ -81,7 +81,8 @@ pub fn next_stops(town: Town, from: Stop) -> [Stop?; 4] {
   ]
 }
 
-fn step(town: Town, from: Stop, column: Int, row: Int) -> Stop? {
+// Returns none if the way is shut, or there's no such square beside `from`.
+pub fn step(town: Town, from: Stop, column: Int, row: Int) -> Stop? {
   if not (0 <= column < max_side and 0 <= row < max_side) { return none }
   place = Place { column, row }
   if not lets_through(town.way(from.place, place), from.hour) { return none }
