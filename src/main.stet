@@ -1,7 +1,8 @@
-// alleys SEED [--size SIZE] [--key | --words] [-o FILE]
+// alleys SEED [--size SIZE] [--key | --words | --mark FILE] [-o FILE]
 import cli
 import io
 import ./designer { design }
+import ./entries { mark_entries }
 import ./layout { TownSize }
 import ./sheet { key_sheet, puzzle_sheet }
 import ./words { key_in_words }
@@ -12,11 +13,14 @@ data Options {
   size: TownSize = :medium,  // 7, 9 or 12 squares on a side
   key: Bool,                 // draw the key instead of the puzzle
   words: Bool,               // print the key in words, and count the perfect walks
+  mark: cli.File?,           // mark the entries in this file, each a line like `Ann: S E 2S W`
   out: cli.File?,            // save the result here instead of printing it
-} where Int(key) + Int(words) <= 1, "give only one of --key and --words"
+}
+  where Int(key) + Int(words) + Int(mark is not none) <= 1,
+    "give only one of --key, --words and --mark"
 
 Options is cli.Cli {
-  seed as "SEED", size as "-s --size", key as "-k --key", out as "-o --out"
+  seed as "SEED", size as "-s --size", key as "-k --key", mark as "--mark FILE", out as "-o --out"
 }
 
 fn main() -> u8 {
@@ -29,6 +33,9 @@ fn main() -> u8 {
     key_sheet(puzzle, options.seed)
   } else if options.words {
     key_in_words(puzzle, options.seed)
+  } else if options.mark is some(file) {
+    entries = io.read(file.path()) catch e { return io.report(3, "alleys: {e}") }
+    mark_entries(puzzle.town, entries)
   } else {
     puzzle_sheet(puzzle, options.seed)
   }

@@ -1,5 +1,5 @@
 // These tests run the real main on a simulated machine.
-import server/scenarios { CommandResult, read_file, run_command }
+import server/scenarios { CommandResult, read_file, run_command, write_file }
 
 fn with_tool(scene: fn()) {
   scenarios.run(main, autostart: false, files: [("old.svg", "an earlier picture")], scene)
@@ -74,7 +74,7 @@ test "the key is given in words" with scenarios {
 }
 
 test "only one thing can be asked for at a time" with scenarios {
-  choices = ["--key", "--words"]
+  choices = ["--key", "--words", "--mark old.svg"]
   with_tool(() => {
     for i, first in choices {
       for second in choices[..i] {
@@ -82,5 +82,122 @@ test "only one thing can be asked for at a time" with scenarios {
         expect result.exit_code == 2 and result.stdout == "" and result.stderr.contains("only one")
       }
     }
+  })
+}
+
+test "each entry is marked, and then they're tallied" with scenarios {
+  set_time_limit(120s)
+  entries = """
+    Card 1: S E 2S W N W E S E 2N W N 4W S W N S E N 2E 2S W S N W 2S W 2S 2E 2N E 3W 2S 5E
+    Card 2: S N S E 2S W N W E S E 2N W N 4W S W N S E N 2E 2S W S N W 2S W 2S 2E 2N E 3W 2S 5E
+    Card 3: S E 2S W N W E S E 2N N
+    Card 4: W
+    Card 5: E
+    Card 6: S E 2S W N W
+    Card 7: S E 2S W N W E S E 2N W N 4W S W N S E N 2E 2S W S N W 2S W 2S 2E 2N E 3W 2S 4E
+    Card 8: S E two S
+
+    """
+  marks = """
+    Card 1: perfect, 52 steps
+    Card 2: 54 steps, 2 too many, astray at step 2
+    Card 3: blocked at step 13 by a sun gate
+    Card 4: blocked at step 1 by a moon gate
+    Card 5: blocked at step 1 by a wall
+    Card 6: ends 45 steps from OUT
+    Card 7: ends 1 step from OUT
+    Line 8: can't be read
+    Perfect: 1 of 8
+
+    """
+  with_tool(() => {
+    write_file("post.txt", entries)
+    expect run_command("85 -s small --mark post.txt") == CommandResult { stdout: marks }
+  })
+}
+
+test "ties are perfect, however they're written" with scenarios {
+  set_time_limit(120s)
+  entries = """
+    The key: S W S 2W S 2W N W N E N 3E S 2W E N E 2S W S 2W N W N E N 2W S W N 6S E 4N S W 3S E 2N 3E S E S 2E 2S E 3N 2W N 2E 2N 2S 2W S 2W N W S W S E S W S 2W N E W S 2E N 3E W S
+
+      A tie : swswwswwnwneneeeswwenesswswwnwnenwwswnssssssennnnswsssenneeeseseessennnwwneennsswwwswnwswseswswwnewseeneeews
+    A tie: S, W, S, 3W, S, W, N, W, N, E, N, 3E, S, 2W, E, N, E, 2S, W, S, 2W, N, W, N, E, N, 2W, S, W, N, 6S, E, 4N, S, W, 3S, E, 2N, 2E, S, E, S, 3E, 2S, E, 3N, 2W, N, 2E, 2N, S, 2W, S, W, S, W, N, W, S, W, S, E, S, W, S, 2W, N, E, W, S, 2E, N, 3E, W, S
+    Through the gap:\tSWS2WS2WNWNEN3ES2WENE2SWS2WNWNEN2WSWN6SE4NSW3SE2N2ES2ES2E2SE3N2WN2E2N2S2WS2WNWSWSESWS2WNEWS2EN3EW2S
+    From outside: 2S W S 2W S 2W N W N E N 3E S 2W E N E 2S W S 2W N W N E N 2W S W N 6S E 4N S W 3S E 2N 3E S E S 2E 2S E 3N 2W N 2E 2N 2S 2W S 2W N W S W S E S W S 2W N E W S 2E N 3E W S
+    """
+  marks = """
+    The key: perfect, 108 steps
+    A tie: perfect, 108 steps
+    A tie: perfect, 108 steps
+    Through the gap: perfect, 108 steps
+    From outside: blocked at step 2 by a wall
+    Perfect: 4 of 5
+
+    """
+  with_tool(() => {
+    write_file("post.txt", entries.replace("\n", "\r\n"))
+    expect run_command("1 --mark post.txt") == CommandResult { stdout: marks }
+  })
+}
+
+test "near misses and garbled lines get their own marks" with scenarios {
+  set_time_limit(120s)
+  entries = """
+    Back again: S E 2S W N W E S E 2N W N 4W S W N S E N 2E 2S W S N W 2S W 2S 2E 2N E 3W 2S 5E E W
+    Past it: S E 2S W N W E S E 2N W N 4W S W N S E N 2E 2S W S N W 2S W 2S 2E 2N E 3W 2S 5E E
+    Too far: S E 2S W N W E S E 2N W N 4W S W N S E N 2E 2S W S N W 2S W 2S 2E 2N E 3W 2S 5E 2S
+    Late slip: S E 2S W N W E S E 2N W N 4W S W N S E N 2E 2S W S N W 2S W 2S 2E 2N E 3W 2S 3E N E S E S
+    Second ring: S E 2S W N W E W E S E 2N W N W
+    Home: N
+    Nothing:
+    By day: S
+    By night: S E 2S W N W E S E 2N W
+
+    Long way: 99S
+    Bad count: N 100S
+    Zero: 0S
+    Count last: S E S2
+    Count apart: S E 2 S
+    : S
+    S E 2S
+
+    """
+  marks = """
+    Back again: 54 steps, 2 too many, astray at step 53
+    Past it: ends 1 step from OUT
+    Too far: blocked at step 53 by a wall
+    Late slip: 54 steps, 2 too many, astray at step 51
+    Second ring: blocked at step 17 by a moon gate
+    Home: blocked at step 1 by a wall
+    Nothing: ends 52 steps from OUT
+    By day: ends 51 steps from OUT
+    By night: ends 39 steps from OUT
+    Long way: blocked at step 2 by a wall
+    Line 12: can't be read
+    Line 13: can't be read
+    Line 14: can't be read
+    Line 15: can't be read
+    Line 16: can't be read
+    Line 17: can't be read
+    Perfect: 0 of 16
+
+    """
+  with_tool(() => {
+    write_file("edges.txt", entries)
+    expect run_command("85 -s small --mark edges.txt") == CommandResult { stdout: marks }
+  })
+}
+
+test "marks are saved only if the entries can be read" with scenarios {
+  set_time_limit(120s)
+  with_tool(() => {
+    expect run_command("7 -s small --mark lost.txt -o old.svg")
+      == CommandResult { exit_code: 3, stderr: "alleys: \"lost.txt\": no such file or folder\n" }
+    expect read_file("old.svg") == "an earlier picture"
+
+    write_file("empty.txt", "")
+    expect run_command("7 -s small --mark empty.txt -o marks.txt") == CommandResult {}
+    expect read_file("marks.txt") == "Perfect: 0 of 0\n"
   })
 }

@@ -1,0 +1,42 @@
+import ./sketches { sketch }
+
+fn report_on(file: [u8]) -> Text { mark_entries(sketch("A-B-.mZ"), file) }
+
+test "a file with no entries has only a tally" {
+  expect report_on(each("", "\n", " \t\r\n\r\n", "\u{feff}")) == "Perfect: 0 of 0\n"
+}
+
+test "a label is all before the first colon, less the blanks around it" {
+  expect report_on("\u{feff} \tZoë,\tNo. 1 \t:3E\r\n\u{a0}:\nAt 9:30: 3E\n\t: 3E\n,") == """
+    Zoë,\tNo. 1: perfect, 3 steps
+    \u{a0}: ends 3 steps from OUT
+    Line 3: can't be read
+    Line 4: can't be read
+    Line 5: can't be read
+    Perfect: 1 of 5
+
+    """
+}
+
+test "a long walk's numbers are written plainly" {
+  expect report_on("Long: 3E{"WE".repeat(1000)}")
+    == "Long: 2003 steps, 2000 too many, astray at step 4\nPerfect: 0 of 1\n"
+}
+
+test "bytes that aren't UTF-8 spoil a walk, but not a label" {
+  expect report_on(concat(["Zo", [0xeb], ": 3E\nAl: 3E", [0xff], "\n"]))
+    == "Zo\u{fffd}: perfect, 3 steps\nLine 2: can't be read\nPerfect: 1 of 2\n"
+}
+
+test "a label can't send the terminal back to the line above" {
+  expect report_on(each("\u{1b}[AAl: N", "\u{9b}[AAl: N"))
+    == "\u{fffd}[AAl: blocked at step 1 by a wall\nPerfect: 0 of 1\n"
+}
+
+test "no line changes another's mark" (label: List<u8>, walk: List<u8>) {
+  garbled = concat([label, each("", ":"), walk]).filter(byte => byte != '\n')
+  lines = report_on(concat(["Al: 3E\n", garbled, "\nBo: 2E\nCy"])).lines().map(line => copy line)
+  expect lines.size <= 5 and lines[0] == "Al: perfect, 3 steps"
+  expect lines[lines.size - 3..lines.size - 1]
+    == ["Bo: ends 1 step from OUT", "Line 4: can't be read"]
+}
