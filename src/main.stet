@@ -1,10 +1,10 @@
-// alleys SEED [--size SIZE] [--key | --words | --mark FILE] [-o FILE]
+// alleys SEED [--size SIZE] [--key | --contest | --words | --mark FILE] [-o FILE]
 import cli
 import io
 import ./designer { design }
 import ./entries { mark_entries }
 import ./layout { TownSize }
-import ./sheet { key_sheet, puzzle_sheet }
+import ./sheet { contest_sheet, key_sheet, puzzle_sheet }
 import ./words { key_in_words }
 
 // Draws a maze whose gates open by day or by night, as SVG.
@@ -12,12 +12,13 @@ data Options {
   seed: Int,                 // any whole number; the same seed and size give the same town
   size: TownSize = :medium,  // 7, 9 or 12 squares on a side
   key: Bool,                 // draw the key instead of the puzzle
+  contest: Bool,             // draw the puzzle with a compass, and a note on how to write a walk
   words: Bool,               // print the key in words, and count the perfect walks
   mark: cli.File?,           // mark the entries in this file, each a line like `Ann: S E 2S W`
   out: cli.File?,            // save the result here instead of printing it
 }
-  where Int(key) + Int(words) + Int(mark is not none) <= 1,
-    "give only one of --key, --words and --mark"
+  where Int(key) + Int(contest) + Int(words) + Int(mark is not none) <= 1,
+    "give only one of --key, --contest, --words and --mark"
 
 Options is cli.Cli {
   seed as "SEED", size as "-s --size", key as "-k --key", mark as "--mark FILE", out as "-o --out"
@@ -31,6 +32,8 @@ fn main() -> u8 {
 
   output = if options.key {
     key_sheet(puzzle, options.seed)
+  } else if options.contest {
+    contest_sheet(puzzle, options.seed)
   } else if options.words {
     key_in_words(puzzle, options.seed)
   } else if options.mark is some(file) {

@@ -42,6 +42,16 @@ test "a picture that can't be saved is reported" with scenarios {
   })
 }
 
+test "a contest's sheet is saved, with a compass and no walk" with scenarios {
+  set_time_limit(120s)
+  with_tool(() => {
+    expect run_command("85 -s small --contest -o contest.svg") == CommandResult {}
+    expect read_file("contest.svg") is some(sheet)
+      and sheet.contains("class=\"compass\"")
+      and not sheet.contains("class=\"night\"")
+  })
+}
+
 test "the key is given in words" with scenarios {
   set_time_limit(120s)
   small = """
@@ -74,7 +84,7 @@ test "the key is given in words" with scenarios {
 }
 
 test "only one thing can be asked for at a time" with scenarios {
-  choices = ["--key", "--words", "--mark old.svg"]
+  choices = ["--key", "--contest", "--words", "--mark old.svg"]
   with_tool(() => {
     for i, first in choices {
       for second in choices[..i] {

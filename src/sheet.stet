@@ -7,7 +7,7 @@ import ./plan { Plan, Point, coordinates, middle, pitch }
 import ./puzzle { Puzzle }
 import ./route { Route }
 import ./scenery { draw_scenery }
-import ./symbols { bell_tower, draw_dots, draw_signs, moon, placed, sun }
+import ./symbols { bell_tower, compass, draw_dots, draw_signs, moon, placed, sun }
 import ./town { Town }
 
 const page_width = 840.0
@@ -22,13 +22,18 @@ const map_margin = 86.0
 // Serif. This is a subtitle's average letter in that, as a part of the font's size.
 const letter_width = 0.54
 
+const rules_height = 172.0
 const stretches_per_row = 4
 const row_height = 32.0
 
 // The seed numbers the puzzle, and picks its bends and roofs.
 pub fn puzzle_sheet(puzzle: Puzzle, seed: Int) -> Text {
-  subtitle = "{label(puzzle.town, seed)} · Can you cross the town in {puzzle.step_count()} steps?"
-  page(subtitle, draw_map(puzzle.town, none, seed), rules(), 172.0)
+  page(challenge(puzzle, seed), draw_map(puzzle.town, none, seed), rules(), rules_height)
+}
+
+pub fn contest_sheet(puzzle: Puzzle, seed: Int) -> Text {
+  footer = Html.join([rules(), how_to_enter()])
+  page(challenge(puzzle, seed), draw_map(puzzle.town, none, seed), footer, rules_height + 130.0)
 }
 
 pub fn key_sheet(puzzle: Puzzle, seed: Int) -> Text {
@@ -45,6 +50,10 @@ pub fn key_sheet(puzzle: Puzzle, seed: Int) -> Text {
 
 // This is all that it takes to make the same town again.
 pub fn label(town: Town, seed: Int) -> Text { "No. {seed} ({town.side} × {town.side})" }
+
+fn challenge(puzzle: Puzzle, seed: Int) -> Text {
+  "{label(puzzle.town, seed)} · Can you cross the town in {puzzle.step_count()} steps?"
+}
 
 fn page(subtitle: Str, map: Html, footer: Html, footer_height: F64) -> Text {
   height = footer_top + footer_height
@@ -96,6 +105,17 @@ fn rules() -> Html {
     {legend()}<g text-anchor="middle"><text x="{page_width / 2.0}" y="96">You enter by day. A bell rings every time you step onto its tower.</text>
     <text x="{page_width / 2.0}" y="121">You may turn back anywhere, and leave at either hour.</text>
     <text x="{page_width / 2.0}" y="146">A step takes you to the next dot or tower. Count from the dot at IN to the dot at OUT.</text></g>
+
+    """
+}
+
+// This is the same for every town, so it can't give away any of a key.
+fn how_to_enter() -> Html {
+  """
+    <g transform="translate(0,{rules_height})">{placed("compass", Point { x: 92.0, y: 56.0 }, compass())}<text x="170" y="25" font-weight="bold">To enter, write down your walk from the dot at IN.</text>
+    <text x="170" y="50">N, E, S and W are each one step, and N is up the page.</text>
+    <text x="170" y="75">A count just before a letter repeats it, so 3W is WWW.</text>
+    <text x="170" y="100">Spaces and commas between moves mean nothing.</text></g>
 
     """
 }

@@ -36,6 +36,15 @@ pub fn bell_tower() -> Html {
     """
 }
 
+// The dark half of the needle points up the page, which is north.
+pub fn compass() -> Html {
+  """
+    <g stroke="{ink}" stroke-width="1.3" stroke-linejoin="round"><circle r="17" fill="none"/>
+    <path d="M-27,0 L0,-5 L27,0 L0,5Z" fill="{paper}"/><path d="M-7,0 L0,27 L7,0Z" fill="{paper}"/><path d="M-7,0 L0,-27 L7,0Z"/></g>
+    <g font-size="16" font-weight="bold" text-anchor="middle"><text y="-33">N</text><text x="39" y="6">E</text><text y="45">S</text><text x="-41" y="6">W</text></g>
+    """
+}
+
 pub fn placed(kind: Str, at: Point, symbol: Html) -> Html {
   "<g class=\"{kind}\" transform=\"translate({coordinates(at)})\">{symbol}</g>\n"
 }

@@ -63,7 +63,7 @@ cases += [(-(2**63), size) for size in ("small", "medium", "large")]
 found = [
     f"seed {seed}, {size}: {fault}"
     for seed, size in cases
-    for options in ([], ["--key"])
+    for options in ([], ["--key"], ["--contest"])
     for fault in faults(draw(seed, "--size", size, *options))
 ]
 assert not found, "\n".join(found)
