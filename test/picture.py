@@ -24,8 +24,12 @@ KNOWN_ATTRIBUTES = set(
 CELL = 40
 
 
+def run(*arguments):
+    return subprocess.check_output([os.environ["PROGRAM"], *map(str, arguments)])
+
+
 def draw(*arguments):
-    return Picture(subprocess.check_output([os.environ["PROGRAM"], *map(str, arguments)]))
+    return Picture(run(*arguments))
 
 
 class Picture:

@@ -2,6 +2,7 @@
 Lengths are in the map's own units, in which a step is 72 long and an alley is 40 wide."""
 import math
 from collections import defaultdict, deque
+from itertools import groupby
 
 from picture import place, ring
 
@@ -17,6 +18,16 @@ LEGEND_WORDS = [words for entry in MEANINGS.items() for words in entry]
 
 # Squares are numbered by complex numbers too, as column + row * 1j.
 NORTH, EAST, SOUTH, WEST = HEADINGS = -1j, 1, 1j, -1
+LETTERS = dict(zip(HEADINGS, "NESW"))
+
+
+def in_letters(squares):
+    return "".join(LETTERS[b - a] for a, b in zip(squares, squares[1:]))
+
+
+def with_counts(letters):
+    runs = [(len(list(run)), letter) for letter, run in groupby(letters)]
+    return " ".join(f"{count}{letter}" if count > 1 else letter for count, letter in runs)
 
 
 def grays(picture, frame, offsets):
@@ -146,8 +157,9 @@ class Town:
     def lets_through(self, a, b, is_day):
         return self.ways.get(frozenset((a, b))) in ("open", "Sun gate" if is_day else "Moon gate")
 
-    def fewest_steps(self, may_ring):
-        queue, seen = deque([(self.entrance, True, 0)]), set()
+    def fewest_steps(self, may_ring, start=None):
+        """`start` is a square and whether it's day there. Without one, this counts from IN."""
+        queue, seen = deque([(*(start or (self.entrance, True)), 0)]), set()
         while queue:
             here, is_day, steps = queue.popleft()
             if here == self.exit:

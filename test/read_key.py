@@ -4,8 +4,8 @@ Usage: read_key.py [FIRST_SEED LAST_SEED]"""
 import sys
 from itertools import groupby
 
-from picture import distance_to_edge, draw, place, ring
-from printed_town import DARK, LEGEND_WORDS, LIGHT, Town, find_signs, label_of
+from picture import distance_to_edge, draw, place, ring, run
+from printed_town import DARK, LEGEND_WORDS, LIGHT, Town, find_signs, in_letters, label_of, with_counts
 
 DOUBLE_BACKS = {"small": 3, "medium": 4, "large": 6}
 SIGN_REACH = {"Sun gate": 18.5, "Moon gate": 14.5, "Bell tower": 28}
@@ -170,6 +170,13 @@ def check(seed, size):
         beside = min(picture.labels, key=lambda other: abs(other.at - label.at - 20))
         assert beside.text == f"{length} steps by {hour}", f"{label.text} is beside {beside.text}"
         assert key.hour_of_number(label) == hour, f"the list has {label.text} in the wrong shade"
+
+    in_words = [f"No. {seed} ({town.side} × {town.side}): {steps} steps"]
+    for number, (hour, _, _) in enumerate(stretches, 1):
+        squares = key.squares[key.line_numbered(number, hour)]
+        in_words.append(f"{number}. By {hour}: {with_counts(in_letters(squares))}")
+    in_words.append(f"Perfect walks: {len(town.shortest_walks())}")
+    assert run(seed, "--size", size, "--words").decode().splitlines() == in_words
 
 
 first, last = map(int, sys.argv[1:] or [1, 3])
