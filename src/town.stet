@@ -20,6 +20,7 @@ pub type Town {
   pub readonly exit: Place,
   pub readonly squares: [[Square; max_side]; max_side],
 }
+  claim @entrance.is_within(@side) and @exit.is_within(@side)
 
 // Returns a town with no bells, and a wall between every two squares.
 pub fn Town.new(side: Side, entrance: Place, exit: Place) -> Town {
