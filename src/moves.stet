@@ -18,6 +18,11 @@ pub type Count = Int where 1 <= it <= max_count
 // One or more steps in the same direction.
 pub data Move { count: Count, heading: Heading }
 
+// The steps that these moves stand for.
+pub spec fn spelled_out(moves: [Move]) -> [Heading] {
+  moves.flat_map(move => List.filled(move.count, move.heading))
+}
+
 pub fn Heading.leads(self, from: Place, to: Place) -> Bool {
   to.column == from.column + @columns and to.row == from.row + @rows
 }
@@ -28,8 +33,12 @@ pub fn Heading.between(from: Place, to: Place) -> Heading {
 
 // Gives like steps in a row a count.
 pub fn gather_moves(headings: [Heading]) -> List<Move> {
+  claim spelled_out(result) == headings
+
   var moves = List<Move>()
-  for heading in headings {
+  for at, heading in headings {
+    invariant spelled_out(moves) == headings[..at]
+
     if moves.last() is some(last) and last.heading == heading and last.count < max_count {
       moves[moves.size - 1].count += 1
     } else {
