@@ -28,6 +28,8 @@ pub fn Heading.leads(self, from: Place, to: Place) -> Bool {
 }
 
 pub fn Heading.between(from: Place, to: Place) -> Heading {
+  claim result.leads(from, to)
+
   Heading.all.first_where(heading => heading.leads(from, to)) else panic("a step is to a neighbor")
 }
 
