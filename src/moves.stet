@@ -13,7 +13,8 @@ const max_count = 99
 const digits = ascii_set("0123456789")
 const separators = ascii_set(" \t,")
 
-pub type Count = Int where 1 <= it <= max_count
+// A byte keeps the moves of a very long entry small.
+pub type Count = u8 where 1 <= it <= max_count
 
 // One or more steps in the same direction.
 pub data Move { count: Count, heading: Heading }
