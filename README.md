@@ -22,8 +22,36 @@ one, side by side where they share an alley, and numbers the stretches in order.
 | medium (default) | 9 × 9 | 7 | 34 | 4 or more times | 96 steps | 0.2 s |
 | large | 12 × 12 | 10 | 60 | 6 or more times | 174 steps | 0.7 s |
 
-It exits with 2 for a wrong command line, with 3 if the picture can't be written, and with 1 if two
-hundred layouts in a row make no good puzzle, which no seed has been seen to do.
+It exits with 2 for a wrong command line, with 3 if a file can't be read or written, and with 1 if
+two hundred layouts in a row make no good puzzle, which no seed has been seen to do.
+
+## Running a contest
+
+    tmp/main 85 -s small --contest -o contest.svg   # the puzzle, a compass, and how to write a walk
+    tmp/main 85 -s small --words                    # the key in words, and the number of perfect walks
+    tmp/main 85 -s small --mark post.txt            # a mark for each entry, and the tally
+
+Each takes `-o`. Give only one of these and `--key`.
+
+A walk starts at IN's dot, by day. N, E, S and W, in either case, are each one step, and N is up the
+page. A count from 1 to 99, directly before a letter, repeats it, so `3W` is `WWW`. Spaces, tabs and
+commas between moves mean nothing. A very last step S from OUT's dot, through the gap, is allowed and
+isn't counted. Any other step out of the town meets a wall.
+
+Each line of the file is a label, a colon and a walk, as in `Card 1: S E 2S W`. The walk may be
+empty, labels may repeat, blank lines are skipped, and Windows line endings are fine. Steps are
+numbered from 1, with counts spelled out. The exit code is 0 whatever the marks.
+
+| Mark | Meaning |
+|-|-|
+| `Card 1: perfect, 52 steps` | It ends at OUT in the fewest steps, whether or not it's the key's walk |
+| `Card 2: 54 steps, 2 too many, astray at step 2` | It ends at OUT, but after that step it could no longer be perfect |
+| `Card 3: blocked at step 13 by a sun gate` | That's its first forbidden step. It may also be `a wall` or `a moon gate` |
+| `Card 4: ends 45 steps from OUT` | That's the fewest that would finish it, from its last square and hour |
+| `Line 5: can't be read` | That line of the file has no colon, no label, or a stray character in its walk |
+| `Perfect: 1 of 5` | The tally, which includes the lines that can't be read |
+
+Ten thousand entries add about 0.1 s.
 
 ## What's proved
 
@@ -41,9 +69,14 @@ For every town, by the rules in src/walking.stet:
   either hour, and reports no other kind.
 - If a walk never takes an alley twice at the same hour, two steps that share an alley are given its
   two different lanes.
+- An entry's moves are marked perfect exactly when they cross the town in the fewest steps.
+- Any other mark is true of those moves too: the first forbidden step and what forbids it, the steps
+  too many and where they went astray, or the distance from OUT.
+- The moves for the key in words are the key's own steps, in order, and they're marked perfect.
 
 The proofs stop there. It's only tested that the SVG shows that walk, those borders and lanes, and
-those counts, and that the search for a town succeeds.
+those counts, and that the search for a town succeeds. So is all of the contest's text: reading a
+line into moves, which way each letter points, and writing out moves, marks and the tally.
 
 ## What's checked on every run
 
@@ -62,7 +95,14 @@ the designer returns no puzzle that fails them.
     It checks the walls, the rampart, every printed word, and each shortest walk's double backs.
   - test/read_key.py follows the numbered lines through that maze. It checks their shades, arrows and
     numbers, the list below the map, and that neither line hides the other in a shared alley.
-    Every stretch must have an arrow, and no sign may hide one.
+    Every stretch must have an arrow, and no sign may hide one. `--words` must give those same lines,
+    and the number of shortest walks in that maze.
+- A contest's sheet has the whole puzzle, and below it a compass and a note that are the same for
+  every town (test/read_contest.py).
+- The printed marks are right. test/mark_entries.py reads two towns of each size from their sheets,
+  and marks ten thousand entries for each by itself.
+- No entry stops the marking or changes another's mark. That's tried with random bytes, and with
+  entries of 10 MB. The file has to fit in memory, with about twice its longest entry to spare.
 - The words fit on the page, for seeds of every length. The reader's machine picks the font, so
   test/read_words.py measures them in a wide one, DejaVu Serif. A still wider font may not fit.
 - Sun and moon gates differ without color: one is light and spiky, and the other dark and round.
@@ -80,4 +120,5 @@ the designer returns no puzzle that fails them.
 | town, walking | The map, and the rules of walking it |
 | solver, puzzle | The search over place and hour, and the towns that it accepts |
 | layout, route, ties, designer | Laying out alleys, measuring a walk and those that tie with it, and moving gates |
+| moves, distances, marking, entries, words | The contest: a written walk, the way out from each stop, the marks, and the key in words |
 | plan, palette, scenery, symbols, lanes, sheet | The pictures |
