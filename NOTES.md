@@ -33,7 +33,8 @@ None.
 - No gate stands beside a tower, and no tower beside another, the entrance or the exit.
 - `--out` replaces a file that's already there, even the one that `--mark` has just read.
 - The contest's compass and note go below the rules, and are the same for every town.
-- No town is known to strand a walker. If one did, that entry's mark would be `ends with no way to OUT`.
+- No town is known to strand a walker. If one did, that entry's mark would be
+  `ends with no way to OUT`.
 - A count may have zeros in front, so `03W` is `3W`.
 - A line of entries is blank if it has only spaces and tabs. A byte order mark at the top of the
   file is ignored.

@@ -23,17 +23,13 @@ pub fn mark(distances: Distances, moves: [Move]) -> Mark {
     invariant walker.is_faithful(distances) and walker.tried == spelled_out(moves[..at])
 
     for n in 0..move.count {
-      invariant walker.is_faithful(distances)
       invariant walker.tried == spelled_out(moves[..at]) + List.filled(n, move.heading)
 
       walker.try_step(distances, move.heading)
     }
   }
 
-  verdict = walker.verdict(distances)
-  spec followed = Trail { stops: walker.trail }
-  prove is_fair(distances.town, spelled_out(moves), followed.stops, verdict)
-  verdict
+  walker.verdict(distances)
 }
 
 // Why a walker has stopped. The step through the gap is only allowed if no other follows it.
@@ -190,12 +186,6 @@ pub proof fn perfect_means_shortest(distances: Distances, moves: [Move]) {
     }
   }
 
-  prove every followed: Trail, steps: Int {
-    if is_fair(town, spelled_out(moves), followed.stops, :perfect(steps)) {
-      followed.stops.size <= Size.max_items() and is_shortest_crossing(town, followed.stops)
-    }
-  }
-
   prove every followed: Trail, verdict: Mark, walk: [Stop] {
     if is_fair(town, spelled_out(moves), followed.stops, verdict)
         and is_all_of(town, spelled_out(moves), walk)
@@ -219,7 +209,6 @@ proof fn shortest_is_perfect(
   claim verdict is :perfect(_)
 
   an_entry_goes_one_way(town, entry, followed, walk, min(followed.size, walk.size) - 1)
-  prove followed.size == walk.size
   prove is_finish(town, walk[walk.size - 1], [walk[walk.size - 1]])
 }
 

@@ -1,6 +1,6 @@
 // The key in words, with a line for each stretch that its picture numbers.
 import ./distances { Distances }
-import ./marking { is_all_of, is_shortest_crossing, mark, perfect_means_shortest }
+import ./marking { is_all_of, mark, perfect_means_shortest }
 import ./moves { Heading, Move, gather_moves, spelled_out, write_moves }
 import ./puzzle { Puzzle }
 import ./route { Route, Step, joined }
@@ -22,7 +22,6 @@ fn moves_by_stretch(route: Route) -> List<List<Move>> {
 
   var lines = List<List<Move>>()
   for at, stretch in route.stretches {
-    invariant lines.size == at
     invariant describes(spelled_out(in_one_line(lines)), joined(route.stretches[..at]))
 
     lines.push(gather_moves(stretch.steps.map(step => Heading.between(step.from, step.to))))
@@ -43,9 +42,6 @@ pub proof fn key_is_marked_perfect(puzzle: Puzzle, distances: Distances, entry: 
   require entry == in_one_line(moves_by_stretch(Route.of(puzzle.key)))
   claim is_all_of(puzzle.town, spelled_out(entry), puzzle.key)
   claim if mark(distances, entry) returns verdict { verdict is :perfect(_) }
-
-  prove is_all_of(puzzle.town, spelled_out(entry), puzzle.key)
-  prove is_shortest_crossing(puzzle.town, puzzle.key)
 
   perfect_means_shortest(distances, entry)
 }
