@@ -1,7 +1,9 @@
 # Notes
 
 ## Open questions about the spec
-None.
+- Should `--open` print a town that breaks rule 3, 4 or 5 below? Its ticket lets the fewest steps
+  fall, but doesn't lift those rules, so such a gate is refused. That's about 58% of a small town's
+  gates, 44% of a medium one's and 37% of a large one's, nearly all for rule 4.
 
 ## Rules that must always hold
 1. The key never goes through a wall, or passes a gate at the wrong hour.
@@ -19,6 +21,8 @@ None.
 9. The key in words is the walk that the key draws, and its moves, sent in as an entry, are marked
    perfect.
 10. No entry, however long or garbled, stops the marking or changes another's mark.
+11. With `--open`, the target, the key, the words and the marks are all those of the town without
+    that gate, and nothing else on the map changes.
 
 ## Other rules
 - A tower stands on a square, and its bell rings at every step onto it. The walker may turn back
@@ -29,9 +33,12 @@ None.
 - The entrance is in the north wall and the exit in the south. The walker may leave at either hour.
 - Steps are counted from the square inside the entrance to the square inside the exit.
 - The puzzle prints the fewest steps as a target. Other walks may tie with the key's.
-- A town has as many sun gates as moon gates. Some gates and bells are only decoys.
+- A town has as many sun gates as moon gates, until `--open` takes one out. Some gates and bells are
+  only decoys.
 - No gate stands beside a tower, and no tower beside another, the entrance or the exit.
-- `--out` replaces a file that's already there, even the one that `--mark` has just read.
+- `--out` replaces a file that's already there, unless `--mark` was given the very same name.
+- A gate that `--open` refuses is refused for every output, so no puzzle is printed without a key.
+- `--open` can be given once. Its numbers may have zeros in front, but no signs or spaces.
 - The contest's compass and note go below the rules, and are the same for every town.
 - No town is known to strand a walker. If one did, that entry's mark would be
   `ends with no way to OUT`.
