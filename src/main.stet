@@ -18,7 +18,9 @@ data Options {
   out: cli.File?,            // save the result here instead of printing it
 }
   where Int(key) + Int(contest) + Int(words) + Int(mark is not none) <= 1,
-    "give only one of --key, --contest, --words and --mark"
+    "give only one of --key, --contest, --words and --mark",
+    not (mark is some(entries) and out is some(marks) and entries.text() == marks.text()),
+    "--mark and --out name the same file, so the marks would replace the entries"
 
 Options is cli.Cli {
   seed as "SEED", size as "-s --size", key as "-k --key", mark as "--mark FILE", out as "-o --out"

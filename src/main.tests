@@ -211,3 +211,14 @@ test "marks are saved only if the entries can be read" with scenarios {
     expect read_file("marks.txt") == "Perfect: 0 of 0\n"
   })
 }
+
+test "marks can't be saved under the entries' own name" with scenarios {
+  with_tool(() => {
+    write_file("post.txt", "Card 1: S\n")
+    for files in ["--mark post.txt -o post.txt", "--out=post.txt --mark=post.txt"] {
+      result = run_command("85 -s small {files}")
+      expect result.exit_code == 2 and result.stdout == "" and result.stderr.contains("same file")
+      expect read_file("post.txt") == "Card 1: S\n"
+    }
+  })
+}
