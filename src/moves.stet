@@ -73,6 +73,6 @@ pub fn read_moves(walk: [u8]) -> List<Move>? {
   moves
 }
 
-fn Heading.of_letter(letter: u8) -> Heading? {
+pub fn Heading.of_letter(letter: u8) -> Heading? {
   Heading.all.first_where(heading => heading.letter == Char(letter.upper_ascii()))
 }
