@@ -19,7 +19,7 @@ const moves_per_site = 200
 const first_allowance = 10
 
 // Every walk that ties with the key has to double back this often, whatever the town's size.
-const min_double_backs = 3
+pub const min_double_backs = 3
 
 const no_crossing_score = -1_000_000
 

@@ -1,9 +1,11 @@
-// alleys SEED [--size SIZE] [--key | --contest | --words | --mark FILE] [-o FILE]
+// alleys SEED [--size SIZE] [--open GATE] [--key | --contest | --words | --mark FILE] [-o FILE]
 import cli
 import io
 import ./designer { design }
 import ./entries { mark_entries }
+import ./gates { find_gate }
 import ./layout { TownSize }
+import ./opening { take_out }
 import ./sheet { contest_sheet, key_sheet, puzzle_sheet }
 import ./words { key_in_words }
 
@@ -11,6 +13,7 @@ import ./words { key_in_words }
 data Options {
   seed: Int,                 // any whole number; the same seed and size give the same town
   size: TownSize = :medium,  // 7, 9 or 12 squares on a side
+  open: cli.AnyText?,        // take out the gate at ROW,COLUMN,SIDE, such as 6,3,S
   key: Bool,                 // draw the key instead of the puzzle
   contest: Bool,             // draw the puzzle with a compass, and a note on how to write a walk
   words: Bool,               // print the key in words, and count the perfect walks
@@ -23,13 +26,28 @@ data Options {
     "--mark and --out name the same file, so the marks would replace the entries"
 
 Options is cli.Cli {
-  seed as "SEED", size as "-s --size", key as "-k --key", mark as "--mark FILE", out as "-o --out"
+  seed as "SEED",
+  size as "-s --size",
+  open as "--open GATE",
+  key as "-k --key",
+  mark as "--mark FILE",
+  out as "-o --out"
 }
 
 fn main() -> u8 {
   options = cli.read<Options>("alleys") catch e { return cli.report(e) }
-  puzzle = design(options.seed, options.size) catch _ {
+  var puzzle = design(options.seed, options.size) catch _ {
     return io.report(1, "alleys: no town from this seed made a good puzzle, so try another")
+  }
+
+  if options.open?.text() is some(name) {
+    gate = find_gate(puzzle.town, name) catch e {
+      return cli.report(cli.invalid("alleys", "--open {quoted_line(name)}: {e.message}"))
+    }
+
+    puzzle = take_out(puzzle.town, gate, options.size) catch e {
+      return io.report(1, "alleys: --open {name}: {e.reason(options.size)}, so try another gate")
+    }
   }
 
   output = if options.key {

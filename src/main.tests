@@ -222,3 +222,95 @@ test "marks can't be saved under the entries' own name" with scenarios {
     }
   })
 }
+
+test "with a gate out, the words are the new town's" with scenarios {
+  set_time_limit(120s)
+  (gate, heading, fourth, fifth) = each(
+    ("6,3,S", "open 6,3,S): 48", "N W 2S W 2S 2E 2N E", "W 2S 3E"),
+    ("6,2,w", "open 6,1,E): 50", "N W 2S W S 2E N E", "3W 2S 5E"),
+    ("2,7,N", "open 1,7,S): 52", "N W 2S W 2S 2E 2N E", "3W 2S 5E"),
+  )
+  words = """
+    No. 85 (7 × 7, {heading} steps
+    1. By day: S E 2S W N W
+    2. By night: E S E 2N W N 4W S W N
+    3. By day: S E N 2E 2S W S
+    4. By night: {fourth}
+    5. By day: {fifth}
+    Perfect walks: 1
+
+    """
+  with_tool(() => {
+    expect run_command("85 -s small --open {gate} --words") == CommandResult { stdout: words }
+  })
+}
+
+test "with a gate out, the marks are the new town's" with scenarios {
+  set_time_limit(120s)
+  entries = """
+    New: S W S 2W S 2W N W N E N 3E S 2W E N E 2S W S 2W N W N E N 2W S W N 6S E 4N S W 3S E 2N 3E S 2E N 2E 2N 2S 2W S 2W N W S W S E S W S 2W N E W S 2E N 3E W S
+    A tie: S W S 3W S W N W N E N 3E S 2W E N E 2S W S 2W N W N E N 2W S W N 6S E 4N S W 3S E 2N 2E S 3E N 2E 2N S 2W S W S W N W S W S E S W S 2W N E W S 2E N 3E W S
+    Last week: S W S 2W S 2W N W N E N 3E S 2W E N E 2S W S 2W N W N E N 2W S W N 6S E 4N S W 3S E 2N 3E S E S 2E 2S E 3N 2W N 2E 2N 2S 2W S 2W N W S W S E S W S 2W N E W S 2E N 3E W S
+    Nothing:
+    Other gate: S W S W N
+
+    """
+  marks = """
+    New: perfect, 98 steps
+    A tie: perfect, 98 steps
+    Last week: 108 steps, 10 too many, astray at step 63
+    Nothing: ends 98 steps from OUT
+    Other gate: blocked at step 5 by a moon gate
+    Perfect: 2 of 5
+
+    """
+  with_tool(() => {
+    write_file("post.txt", entries)
+    expect run_command("1 --open 6,6,E --mark post.txt") == CommandResult { stdout: marks }
+  })
+}
+
+test "each sheet names the gate that's out, and has the new target" with scenarios {
+  set_time_limit(120s)
+  (option, heading) = each(
+    ("", ">No. 85 (7 × 7, open 6,3,S) · Can you cross the town in 48 steps?<"),
+    ("--contest", ">No. 85 (7 × 7, open 6,3,S) · Can you cross the town in 48 steps?<"),
+    ("--key", ">Key to No. 85 (7 × 7, open 6,3,S) · Shortest walk: 48 steps,"),
+  )
+  with_tool(() => {
+    expect run_command("85 -s small --open 6,3,S {option} -o sheet.svg") == CommandResult {}
+    expect read_file("sheet.svg") is some(sheet) and sheet.contains(heading)
+  })
+}
+
+fn check_refused(town: Str, gate: Str, exit_code: Int, reason: Str) {
+  with_tool(() => {
+    result = run_command("{town} --open {gate} -o old.svg")
+    expect result.exit_code == exit_code and result.stdout == ""
+    expect result.stderr.contains("--open \"{gate}\": {reason}")
+    expect read_file("old.svg") == "an earlier picture"
+  })
+}
+
+test "a value that names no gate is quoted, and nothing is saved" with scenarios {
+  set_time_limit(120s)
+  (gate, reason) = each(
+    ("1,6,E", "that side of the square has no gate"),
+    ("8,3,N", "that square is outside the town"),
+    ("63S", "expected ROW,COLUMN,SIDE"),
+    ("-x,3,S", "expected ROW,COLUMN,SIDE"),
+  )
+  check_refused("85 -s small", gate, 2, reason)
+}
+
+test "a gate that would spoil the puzzle is refused, whatever is asked for" with scenarios {
+  set_time_limit(120s)
+  (town, gate, reason) = each(
+    ("2 -s small", "6,4,E", "the town could be crossed without ringing a bell"),
+    ("85 -s small --contest", "2,4,S", "a shortest walk would double back fewer than 3 times"),
+    ("1 -s small --mark lost.txt", "4,6,S", "a shortest walk would double back fewer than 3 times"),
+    ("1 --words", "6,7,E", "the key would double back fewer than 4 times"),
+    ("97 -s small --key", "3,6,E", "the key would double back fewer than 3 times, or hide its own"),
+  )
+  check_refused(town, gate, 1, reason)
+}

@@ -1,9 +1,14 @@
 // A town that's fit to print, with its key. Only a Puzzle can be drawn.
+import ./gates { Gate }
 import ./solver { shortest_crossing }
 import ./town { Town }
 import ./walking { Stop, is_crossing, is_walk, rings_a_bell }
 
-pub type Puzzle { pub readonly town: Town, pub readonly key: List<Stop> }
+pub type Puzzle {
+  pub readonly town: Town,
+  pub readonly key: List<Stop>,
+  pub readonly taken_out: Gate?,  // The seed's town had this gate, so the headings name it.
+}
   // The key follows the rules from the entrance to the exit, and no shorter walk does.
   claim is_crossing(@town, @key)
   claim every other: [Stop] {
@@ -17,7 +22,7 @@ pub type Puzzle { pub readonly town: Town, pub readonly key: List<Stop> }
 
 pub type Rejection = cannot_be_crossed | needs_no_bell
 
-pub fn Puzzle.of(town: Town) -> Puzzle {
+pub fn Puzzle.of(town: Town, taken_out: Gate? = none) -> Puzzle {
   // A town is rejected only for a reason that's true of it.
   claim if fails Rejection.cannot_be_crossed {
     every walk: [Stop] { not is_crossing(town, walk) }
@@ -27,11 +32,11 @@ pub fn Puzzle.of(town: Town) -> Puzzle {
     any walk: [Stop] { is_crossing(town, walk) and not rings_a_bell(town, walk) }
   }
 
-  claim if succeeds { result.town == town }
+  claim if succeeds { result.town == town and result.taken_out == taken_out }
 
   key = shortest_crossing(town, :allowed) else fail Rejection.cannot_be_crossed
   if shortest_crossing(town, :avoided) is not none { fail Rejection.needs_no_bell }
-  Puzzle { town, key }
+  Puzzle { town, key, taken_out }
 }
 
 pub fn Puzzle.step_count(self) -> Int {

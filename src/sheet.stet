@@ -38,7 +38,7 @@ pub fn contest_sheet(puzzle: Puzzle, seed: Int) -> Text {
 
 pub fn key_sheet(puzzle: Puzzle, seed: Int) -> Text {
   route = Route.of(puzzle.key)
-  subtitle = "Key to {label(puzzle.town, seed)} · Shortest walk: {puzzle.step_count()} steps, doubling back {route.double_backs()} times"
+  subtitle = "Key to {label(puzzle, seed)} · Shortest walk: {puzzle.step_count()} steps, doubling back {route.double_backs()} times"
   rows = route.stretches.size.ceil_div(stretches_per_row)
   page(
     subtitle,
@@ -49,10 +49,13 @@ pub fn key_sheet(puzzle: Puzzle, seed: Int) -> Text {
 }
 
 // This is all that it takes to make the same town again.
-pub fn label(town: Town, seed: Int) -> Text { "No. {seed} ({town.side} × {town.side})" }
+pub fn label(puzzle: Puzzle, seed: Int) -> Text {
+  opening = if puzzle.taken_out is some(gate) { ", open {gate.name()}" } else { "" }
+  "No. {seed} ({puzzle.town.side} × {puzzle.town.side}{opening})"
+}
 
 fn challenge(puzzle: Puzzle, seed: Int) -> Text {
-  "{label(puzzle.town, seed)} · Can you cross the town in {puzzle.step_count()} steps?"
+  "{label(puzzle, seed)} · Can you cross the town in {puzzle.step_count()} steps?"
 }
 
 fn page(subtitle: Str, map: Html, footer: Html, footer_height: F64) -> Text {

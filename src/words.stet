@@ -8,7 +8,7 @@ import ./sheet { label }
 
 pub fn key_in_words(puzzle: Puzzle, seed: Int) -> Text {
   route = Route.of(puzzle.key)
-  var words = "{label(puzzle.town, seed)}: {puzzle.step_count()} steps\n"
+  var words = "{label(puzzle, seed)}: {puzzle.step_count()} steps\n"
   for i, moves in moves_by_stretch(route) {
     words.add("{i + 1}. By {route.stretches[i].hour}: {write_moves(moves)}\n")
   }
