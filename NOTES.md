@@ -37,6 +37,8 @@
   only decoys.
 - No gate stands beside a tower, and no tower beside another, the entrance or the exit.
 - `--out` replaces a file that's already there, unless `--mark` was given the very same name.
+- With `--open`, if the first shortest walk that's found won't do as the key, one that ties with it
+  is used.
 - A gate that `--open` refuses is refused for every output, so no puzzle is printed without a key.
 - `--open` can be given once. Its numbers may have zeros in front, but no signs or spaces.
 - The contest's compass and note go below the rules, and are the same for every town.

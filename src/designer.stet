@@ -5,7 +5,7 @@ import ./layout { TownSize, clear_of_towers, lay_out }
 import ./puzzle { Puzzle }
 import ./route { Route, never_overlaps, times_doubled_back }
 import ./solver { shortest_crossing }
-import ./ties { find_easy_crossing }
+import ./ties { find_crossing }
 import ./town { Place, Town }
 import ./walking { Stop, is_crossing }
 
@@ -58,11 +58,9 @@ pub fn design(seed: Int, size: TownSize) -> Puzzle {
 }
 
 fn is_good_enough(puzzle: Puzzle, size: TownSize) -> Bool {
-  route = Route.of(puzzle.key)
-  route.double_backs() >= size.double_backs
-    and route.overlaps() == 0
+  Route.of(puzzle.key).will_do_as_key(size.double_backs)
     and puzzle.step_count() > puzzle.town.side * puzzle.town.side
-    and find_easy_crossing(puzzle.town, puzzle.step_count(), min_double_backs) is none
+    and find_crossing(puzzle.town, puzzle.step_count(), :easy(min_double_backs)) is none
 }
 
 // Scatters the gates, moves them one or two at a time, and returns the best town that it met.

@@ -5,7 +5,7 @@ import ./gates { Gate }
 import ./layout { TownSize }
 import ./puzzle { Puzzle }
 import ./route { Route }
-import ./ties { find_easy_crossing }
+import ./ties { find_crossing }
 import ./town { Town }
 
 pub type Refusal = needs_no_bell | has_easy_answer | has_no_key
@@ -18,13 +18,15 @@ pub fn take_out(town: Town, gate: Gate, size: TownSize) -> Puzzle {
     }
   }
 
-  if find_easy_crossing(puzzle.town, puzzle.step_count(), min_double_backs) is not none {
+  if find_crossing(puzzle.town, puzzle.step_count(), :easy(min_double_backs)) is not none {
     fail Refusal.has_easy_answer
   }
 
-  route = Route.of(puzzle.key)
-  if route.double_backs() < size.double_backs or route.overlaps() > 0 { fail Refusal.has_no_key }
-  puzzle
+  if Route.of(puzzle.key).will_do_as_key(size.double_backs) { return puzzle }
+
+  // The solver's walk won't do, but one that ties with it may.
+  tie = find_crossing(puzzle.town, puzzle.step_count(), :key(size.double_backs))
+  puzzle.with_key(tie else fail Refusal.has_no_key)
 }
 
 fn without(take town: Town, gate: Gate) -> Town {

@@ -39,6 +39,13 @@ pub fn Puzzle.of(town: Town, taken_out: Gate? = none) -> Puzzle {
   Puzzle { town, key, taken_out }
 }
 
+// Swaps the key for a walk that ties with it.
+pub fn Puzzle.with_key(self, take key: List<Stop>) -> Puzzle {
+  proved require is_crossing(@town, key) and key.size == @key.size
+
+  Puzzle { town: @town, key, taken_out: @taken_out }
+}
+
 pub fn Puzzle.step_count(self) -> Int {
   // The count can be reached, and can't be beaten. A walk has one more stop than it has steps.
   claim is_crossing(@town, @key[..result + 1])

@@ -53,6 +53,16 @@ pub fn returns_after_bells(town: Town, stops: [Stop]) -> Int {
   returns
 }
 
+// Whether the walk takes some alley twice at the same hour, in either direction.
+pub fn repeats_an_alley(stops: [Stop]) -> Bool {
+  any i in 1..stops.size, j in 1..i {
+    ends = [stops[i - 1].place, stops[i].place]
+    stops[j - 1].hour == stops[i - 1].hour
+      and ends.has(stops[j - 1].place)
+      and ends.has(stops[j].place)
+  }
+}
+
 // Returns none if the town can't be crossed.
 pub fn fewest_returns(town: Town) -> Int? {
   perfect_answers(town).map(walk => returns_after_bells(town, walk)).min()

@@ -85,6 +85,10 @@ pub fn Route.overlaps(self) -> Int {
   @stretches.sum(stretch => stretch.steps.count(step => step.tracks == :from_same_hour))
 }
 
+pub fn Route.will_do_as_key(self, min_double_backs: Int) -> Bool {
+  @double_backs() >= min_double_backs and @overlaps() == 0
+}
+
 pub fn Stretch.retraced_steps(self) -> Int { @steps.count(step => step.tracks != :fresh) }
 
 fn Stretch.doubles_back(self) -> Bool { @retraced_steps() >= min_retraced_steps }

@@ -1,24 +1,31 @@
 // Searches all the crossings of one length, such as those that tie with a key, for one that doubles
-// back too seldom.
-import ./route { Route, begins_with, double_backs_stay_counted, times_doubled_back }
+// back too seldom, or for one that would do as the key.
+import ./route { Route, begins_with, double_backs_stay_counted, never_overlaps, times_doubled_back }
 import ./town { Town }
 import ./walking {
   Stop, at_either_hour, every_stop, first_stop, is_crossing, is_step, is_walk, next_stops,
 }
 
-// A crossing with just this many steps, which doubles back fewer than `enough` times.
-pub spec fn is_easy_crossing(town: Town, steps: Int, enough: Int, walk: [Stop]) -> Bool {
-  is_crossing(town, walk) and walk.size == steps + 1 and times_doubled_back(walk, steps) < enough
+pub type Wanted =
+  | easy(enough: Int)  // It doubles back fewer than this many times.
+  | key(enough: Int)   // It doubles back at least this often, and can be drawn.
+
+// A crossing with just this many steps, of the kind that's wanted.
+pub spec fn is_wanted_crossing(town: Town, steps: Int, wanted: Wanted, walk: [Stop]) -> Bool {
+  is_crossing(town, walk) and walk.size == steps + 1 and match wanted {
+    :easy(enough) => times_doubled_back(walk, steps) < enough
+    :key(enough) => times_doubled_back(walk, steps) >= enough and never_overlaps(walk)
+  }
 }
 
-pub fn find_easy_crossing(town: Town, steps: Int, enough: Int) -> List<Stop>? {
+pub fn find_crossing(town: Town, steps: Int, wanted: Wanted) -> List<Stop>? {
   require steps >= 0
-  claim if result is some(walk) { is_easy_crossing(town, steps, enough, walk) }
+  claim if result is some(walk) { is_wanted_crossing(town, steps, wanted, walk) }
   claim every walk: [Stop] {
-    if is_easy_crossing(town, steps, enough, walk) { result is not none }
+    if is_wanted_crossing(town, steps, wanted, walk) { result is not none }
   }
 
-  finish_easily(town, stops_by_steps_left(town, steps), enough, [first_stop(town)])
+  find_finish(town, stops_by_steps_left(town, steps), wanted, [first_stop(town)])
 }
 
 // Item n has the stops from which a walker can be at the exit after just n more steps.
@@ -57,12 +64,12 @@ spec fn counts_down(town: Town, rings: [Set<Stop>]) -> Bool {
 }
 
 // Tries each way of going on from `start`. It gives one up as soon as that can't reach the exit in
-// time, or has doubled back enough, so it looks at few of a large town's many ties.
-fn finish_easily(town: Town, rings: [Set<Stop>], enough: Int, start: [Stop]) -> List<Stop>? {
+// time, or has doubled back too often to be easy.
+fn find_finish(town: Town, rings: [Set<Stop>], wanted: Wanted, start: [Stop]) -> List<Stop>? {
   proved require counts_down(town, rings) and is_walk(town, start) and start.size <= rings.size
-  claim if result is some(walk) { is_easy_crossing(town, rings.size - 1, enough, walk) }
+  claim if result is some(walk) { is_wanted_crossing(town, rings.size - 1, wanted, walk) }
   claim every walk: [Stop] {
-    if is_easy_crossing(town, rings.size - 1, enough, walk) and begins_with(walk, start) {
+    if is_wanted_crossing(town, rings.size - 1, wanted, walk) and begins_with(walk, start) {
       result is not none
     }
   }
@@ -70,26 +77,32 @@ fn finish_easily(town: Town, rings: [Set<Stop>], enough: Int, start: [Stop]) -> 
   here = start[start.size - 1]
   steps_left = rings.size - start.size
   prove every walk: [Stop] {
-    if is_easy_crossing(town, rings.size - 1, enough, walk) and begins_with(walk, start) {
-      rings[steps_left].has(here) and times_doubled_back(start, start.size - 1) < enough
+    if is_wanted_crossing(town, rings.size - 1, wanted, walk) and begins_with(walk, start) {
+      rings[steps_left].has(here)
+        and not (wanted is :easy(enough) and times_doubled_back(start, start.size - 1) >= enough)
     }
   } by {
     keeps_to_the_rings(town, rings, walk, steps_left)
     double_backs_stay_counted(start, walk, start.size - 1, rings.size - 1)
   }
 
-  if not rings[steps_left].has(here) or Route.of(start).double_backs() >= enough { return none }
-  if steps_left == 0 { return copy start }
+  if not rings[steps_left].has(here) { return none }
+  if wanted is :easy(enough) and Route.of(start).double_backs() >= enough { return none }
+  if steps_left == 0 {
+    if wanted is :key(enough) and not Route.of(start).will_do_as_key(enough) { return none }
+    return copy start
+  }
+
   options = next_stops(town, here)
   for at, option in options {
     invariant every walk: [Stop] {
-      if is_easy_crossing(town, rings.size - 1, enough, walk) and begins_with(walk, start) {
+      if is_wanted_crossing(town, rings.size - 1, wanted, walk) and begins_with(walk, start) {
         not options[..at].has(some(walk[start.size]))
       }
     }
 
     to = option else continue
-    if finish_easily(town, rings, enough, start + [to]) is some(walk) { return walk }
+    if find_finish(town, rings, wanted, start + [to]) is some(walk) { return walk }
   }
 
   none

@@ -1,13 +1,13 @@
 import random
 import ./layout { clear_of_towers, lay_out }
-import ./reader { fewest_returns, perfect_answers, returns_after_bells }
+import ./reader { fewest_returns, perfect_answers, repeats_an_alley, returns_after_bells }
 import ./sketches { sketch }
 import ./town { Way }
 
 test "a walk that doubles back just often enough isn't easy" {
   town = sketch("ZmA-.-.-B")
-  expect find_easy_crossing(town, 7, 1) is none
-  expect find_easy_crossing(town, 7, 2)?.size == 8
+  expect find_crossing(town, 7, :easy(1)) is none
+  expect find_crossing(town, 7, :easy(2))?.size == 8
 }
 
 test "a loop is an easy way back from a bell" {
@@ -17,7 +17,7 @@ test "a loop is an easy way back from a bell" {
     . .-.-B
     """)
   expect perfect_answers(town).map(walk => returns_after_bells(town, walk)).sorted() == [0, 0, 1, 1]
-  expect find_easy_crossing(town, 7, 1) is some(walk) and returns_after_bells(town, walk) == 0
+  expect find_crossing(town, 7, :easy(1)) is some(walk) and returns_after_bells(town, walk) == 0
 }
 
 test "an easy walk is found whichever hour it ends at" {
@@ -33,7 +33,17 @@ test "an easy walk is found whichever hour it ends at" {
     .-{corner}
     """)
   expect perfect_answers(town).map(walk => returns_after_bells(town, walk)).has(1)
-  expect find_easy_crossing(town, 7, 1)?.last()?.hour == hour
+  expect find_crossing(town, 7, :easy(1))?.last()?.hour == hour
+}
+
+test "a walk that steps off a tower and straight back is no key" {
+  town = sketch("""
+    A-B-.sZ
+      |
+    . . . .
+    """)
+  expect perfect_answers(town).map(walk => walk.size - 1) == [5, 5, 5]
+  expect find_crossing(town, 5, :key(0)) is none
 }
 
 test "matches a slow model, in towns with scattered gates" (seed: Int) {
@@ -47,9 +57,16 @@ test "matches a slow model, in towns with scattered gates" (seed: Int) {
     fewest = fewest_returns(town) else continue
     answers = perfect_answers(town)
     steps = answers[0].size - 1
-    expect find_easy_crossing(town, steps, fewest) is none
-    expect find_easy_crossing(town, steps, fewest + 1) is some(walk)
+    expect find_crossing(town, steps, :easy(fewest)) is none
+    expect find_crossing(town, steps, :easy(fewest + 1)) is some(walk)
       and answers.has(walk)
       and returns_after_bells(town, walk) == fewest
+
+    drawable = answers.filter(answer => not repeats_an_alley(answer))
+    for enough in fewest..=fewest + 1 {
+      keys = drawable.filter(answer => returns_after_bells(town, answer) >= enough)
+      found = find_crossing(town, steps, :key(enough))
+      expect if found is some(key) { keys.has(key) } else { keys.is_empty() }
+    }
   }
 }
