@@ -20,7 +20,8 @@ const map_margin = 86.0
 
 // The reader's machine picks the font, so words are given room for a wide one, such as DejaVu
 // Serif. This is a subtitle's average letter in that, as a part of the font's size.
-const letter_width = 0.54
+const plain_letter_width = 0.54
+const opened_letter_width = 0.55  // With a gate's name too, the longest subtitles need a bit more.
 
 const rules_height = 172.0
 const stretches_per_row = 4
@@ -28,12 +29,18 @@ const row_height = 32.0
 
 // The seed numbers the puzzle, and picks its bends and roofs.
 pub fn puzzle_sheet(puzzle: Puzzle, seed: Int) -> Text {
-  page(challenge(puzzle, seed), draw_map(puzzle.town, none, seed), rules(), rules_height)
+  page(puzzle, challenge(puzzle, seed), draw_map(puzzle.town, none, seed), rules(), rules_height)
 }
 
 pub fn contest_sheet(puzzle: Puzzle, seed: Int) -> Text {
   footer = Html.join([rules(), how_to_enter()])
-  page(challenge(puzzle, seed), draw_map(puzzle.town, none, seed), footer, rules_height + 130.0)
+  page(
+    puzzle,
+    challenge(puzzle, seed),
+    draw_map(puzzle.town, none, seed),
+    footer,
+    rules_height + 130.0,
+  )
 }
 
 pub fn key_sheet(puzzle: Puzzle, seed: Int) -> Text {
@@ -41,6 +48,7 @@ pub fn key_sheet(puzzle: Puzzle, seed: Int) -> Text {
   subtitle = "Key to {label(puzzle, seed)} · Shortest walk: {puzzle.step_count()} steps, doubling back {route.double_backs()} times"
   rows = route.stretches.size.ceil_div(stretches_per_row)
   page(
+    puzzle,
     subtitle,
     draw_map(puzzle.town, route, seed),
     itinerary(route),
@@ -58,10 +66,11 @@ fn challenge(puzzle: Puzzle, seed: Int) -> Text {
   "{label(puzzle, seed)} · Can you cross the town in {puzzle.step_count()} steps?"
 }
 
-fn page(subtitle: Str, map: Html, footer: Html, footer_height: F64) -> Text {
+fn page(puzzle: Puzzle, subtitle: Str, map: Html, footer: Html, footer_height: F64) -> Text {
   height = footer_top + footer_height
 
   // A long seed makes a long subtitle, which shrinks to the map's width.
+  letter_width = if puzzle.taken_out is none { plain_letter_width } else { opened_letter_width }
   subtitle_size = min(19.0, (map_width / (letter_width * F64(subtitle.char_count()))).floor())
   svg: Html = """
     <svg xmlns="http://www.w3.org/2000/svg" width="{page_width}" height="{height}" viewBox="0 0 {page_width} {height}" font-family="Georgia, 'Liberation Serif', serif" fill="{ink}">

@@ -58,27 +58,27 @@ class Judge:
         return letters[:end] + "".join(rng.choices("NESW", k=rng.randrange(3)))
 
 
-def marked(seed, size, lines):
+def marked(seed, size, lines, *options):
     """Returns the program's report, and how many seconds of work it took."""
     with tempfile.NamedTemporaryFile() as file:
         file.write(b"\n".join(lines))
         file.flush()
         start = os.times().children_user
-        report = run(seed, "--size", size, "--mark", file.name)
+        report = run(seed, "--size", size, *options, "--mark", file.name)
         return report.decode().splitlines(), os.times().children_user - start
 
 
-def check(seed, size):
-    judge, rng = Judge(Town(draw(seed, "--size", size, "--contest"))), random.Random(seed)
+def check(seed, size, *options):
+    judge, rng = Judge(Town(draw(seed, "--size", size, *options, "--contest"))), random.Random(seed)
     walks = [judge.make_entry(rng) for _ in range(ENTRIES // 5)] * 5
     marks = [judge.mark(walk) for walk in walks]
     perfect = sum(mark.startswith("perfect") for mark in marks)
     lines = [f"{i}: {rng.choice([str.lower, with_counts])(walk)}".encode() for i, walk in enumerate(walks)]
-    report, seconds = marked(seed, size, lines)
+    report, seconds = marked(seed, size, lines, *options)
     expected = [f"{i}: {mark}" for i, mark in enumerate(marks)] + [f"Perfect: {perfect} of {ENTRIES}"]
     for line, expected_line in zip(report, expected, strict=True):
         assert line == expected_line, f"{line}, but should be {expected_line}"
-    _, bare_seconds = marked(seed, size, [])
+    _, bare_seconds = marked(seed, size, [], *options)
     assert seconds - bare_seconds < MAX_ADDED_SECONDS, f"marking added {seconds - bare_seconds} s"
 
 
@@ -107,4 +107,6 @@ for seed in range(first, last + 1):
     for size in ("small", "medium", "large"):
         print(f"checking seed {seed}, {size}", flush=True)
         check(seed, size)
+check(85, "small", "--open", "6,3,S")
+check(4, "large", "--open", "10,8,W")
 check_huge_entries()

@@ -14,6 +14,12 @@ LANE_WIDTH = 11
 # Each has a stretch with a gate at every second step, which leaves little room for an arrow.
 GATED_KEYS = [(14, "small"), (852, "small")]
 
+# Towns with a gate out. All but the first two need a tie for their key.
+OPENED = [
+    (85, "small", "6,3,S"), (1, "medium", "6,6,E"),
+    (289, "small", "2,1,S"), (2, "medium", "1,3,S"), (4, "large", "10,7,E"),
+]
+
 
 def hour_of(grays):
     return "day" if min(grays) > LIGHT else "night" if max(grays) < DARK else None
@@ -146,18 +152,21 @@ def follow(key, town):
     return stretches
 
 
-def check(seed, size):
-    town = Town(draw(seed, "--size", size))
-    picture = draw(seed, "--size", size, "--key")
+def check(seed, size, gate=None):
+    arguments = [seed, "--size", size, *(["--open", gate] if gate else [])]
+    town = Town(draw(*arguments))
+    picture = draw(*arguments, "--key")
     key = Key(picture, town)
     stretches = follow(key, town)
     steps = sum(length for _, length, _ in stretches)
     double_backs = sum(retraced >= 3 for _, _, retraced in stretches)
     assert steps == town.fewest_steps(may_ring=True) and double_backs >= DOUBLE_BACKS[size]
 
+    opening = f", open {gate}" if gate else ""
+    name = f"No. {seed} ({town.side} × {town.side}{opening})"
     words = [
         "Alleys That Change at Dusk",
-        f"Key to No. {seed} ({town.side} × {town.side})",
+        f"Key to {name}",
         f"· Shortest walk: {steps} steps, doubling back {double_backs} times",
         "IN OUT",
         *LEGEND_WORDS,
@@ -171,16 +180,16 @@ def check(seed, size):
         assert beside.text == f"{length} steps by {hour}", f"{label.text} is beside {beside.text}"
         assert key.hour_of_number(label) == hour, f"the list has {label.text} in the wrong shade"
 
-    in_words = [f"No. {seed} ({town.side} × {town.side}): {steps} steps"]
+    in_words = [f"{name}: {steps} steps"]
     for number, (hour, _, _) in enumerate(stretches, 1):
         squares = key.squares[key.line_numbered(number, hour)]
         in_words.append(f"{number}. By {hour}: {with_counts(in_letters(squares))}")
     in_words.append(f"Perfect walks: {len(town.shortest_walks())}")
-    assert run(seed, "--size", size, "--words").decode().splitlines() == in_words
+    assert run(*arguments, "--words").decode().splitlines() == in_words
 
 
 first, last = map(int, sys.argv[1:] or [1, 3])
 cases = [(seed, size) for seed in range(first, last + 1) for size in DOUBLE_BACKS]
-for seed, size in cases + GATED_KEYS:
-    print(f"checking seed {seed}, {size}", flush=True)
-    check(seed, size)
+for case in cases + GATED_KEYS + OPENED:
+    print("checking seed", *case, flush=True)
+    check(*case)

@@ -60,10 +60,15 @@ def faults(picture):
 # Seeds of every length, and the longest of all in each size.
 cases = [(10**digits - 1, "small") for digits in range(1, 19)]
 cases += [(-(2**63), size) for size in ("small", "medium", "large")]
+
+# A gate that can be taken out of each of those towns. The last has the longest kind of name.
+gates = """1,4,E 1,3,E 1,5,S 1,7,S 1,3,E 1,4,S 1,4,E 1,2,E 1,1,S 2,2,E 1,1,S 2,4,E 1,3,E 1,4,E 1,4,E
+    1,5,S 1,1,S 1,2,E 1,2,S 1,1,E 11,11,E""".split()
 found = [
     f"seed {seed}, {size}: {fault}"
-    for seed, size in cases
+    for (seed, size), gate in zip(cases, gates, strict=True)
+    for opening in ([], ["--open", gate])
     for options in ([], ["--key"], ["--contest"])
-    for fault in faults(draw(seed, "--size", size, *options))
+    for fault in faults(draw(seed, "--size", size, *opening, *options))
 ]
 assert not found, "\n".join(found)
