@@ -1,7 +1,7 @@
 // How a gate is named, such as "6,3,S": by a square's row and column, which count from 1, and the
 // side of that square.
 import ./moves { Heading }
-import ./town { Place, Town }
+import ./town { Place, Town, is_border }
 
 // The squares on either side of a gate, with the northern or western one first.
 pub data Gate { from: Place, to: Place }
@@ -18,6 +18,10 @@ pub fn Gate.name(self) -> Text {
 }
 
 pub fn find_gate(town: Town, name: Str) -> Gate {
+  // No name can knock down a wall.
+  claim if succeeds { town.way(result.from, result.to) is :sun_gate | :moon_gate }
+  claim if succeeds { is_border(town.side, result.from, result.to) }
+
   (row, column, side) = read_name(name) else fail BadName.malformed
   here = square_at(town, row, column) else fail BadName.outside
   there = square_at(town, row + side.rows, column + side.columns) else fail BadName.no_gate

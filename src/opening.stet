@@ -3,14 +3,46 @@
 import ./designer { min_double_backs }
 import ./gates { Gate }
 import ./layout { TownSize }
+import ./marking { is_shortest_crossing }
 import ./puzzle { Puzzle }
-import ./route { Route }
+import ./route { Route, never_overlaps, times_doubled_back }
 import ./ties { find_crossing }
-import ./town { Town }
+import ./town { Place, Town }
+import ./walking { Stop, is_crossing, rings_a_bell }
 
 pub type Refusal = needs_no_bell | has_easy_answer | has_no_key
 
 pub fn take_out(town: Town, gate: Gate, size: TownSize) -> Puzzle {
+  spec opened = without(town, gate)
+  claim if succeeds { result.town == opened and result.taken_out == gate }
+
+  // The key doubles back as often as the town's size asks, and can be drawn.
+  claim if succeeds { will_do_as_key(result.key, size) }
+
+  // However a reader crosses the town in the fewest steps, they double back at least three times.
+  claim if succeeds {
+    every walk: [Stop] {
+      if is_shortest_crossing(opened, walk) { times_doubled_back(walk, walk.size - 1) >= 3 }
+    }
+  }
+
+  // A gate is refused only for a reason that's true of the town without it.
+  claim if fails Refusal.needs_no_bell {
+    any walk: [Stop] { is_crossing(opened, walk) and not rings_a_bell(opened, walk) }
+  }
+
+  claim if fails Refusal.has_easy_answer {
+    any walk: [Stop] {
+      is_shortest_crossing(opened, walk) and times_doubled_back(walk, walk.size - 1) < 3
+    }
+  }
+
+  claim if fails Refusal.has_no_key {
+    every walk: [Stop] {
+      if is_shortest_crossing(opened, walk) { not will_do_as_key(walk, size) }
+    }
+  }
+
   puzzle = Puzzle.of(without(town, gate), gate) catch e {
     match e {
       :needs_no_bell => fail Refusal.needs_no_bell
@@ -29,9 +61,28 @@ pub fn take_out(town: Town, gate: Gate, size: TownSize) -> Puzzle {
   puzzle.with_key(tie else fail Refusal.has_no_key)
 }
 
-fn without(take town: Town, gate: Gate) -> Town {
-  town.set_way(gate.from, gate.to, :open)
-  town
+spec fn will_do_as_key(walk: [Stop], size: TownSize) -> Bool {
+  times_doubled_back(walk, walk.size - 1) >= size.double_backs and never_overlaps(walk)
+}
+
+fn without(town: Town, gate: Gate) -> Town {
+  // That alley is open from both ends, and nothing else changes.
+  claim every a: Place, b: Place {
+    is_the_gate = (a, b) == (gate.from, gate.to) or (a, b) == (gate.to, gate.from)
+    result.way(a, b) == if is_the_gate { :open } else { town.way(a, b) }
+  }
+
+  claim every place: Place { result.has_bell(place) == town.has_bell(place) }
+  claim (result.side, result.entrance, result.exit) == (town.side, town.entrance, town.exit)
+
+  // A reader who sends in last week's walk still gets across, so the target can't rise.
+  claim every walk: [Stop] {
+    if is_crossing(town, walk) { is_crossing(result, walk) }
+  }
+
+  var opened = town
+  opened.set_way(gate.from, gate.to, :open)
+  opened
 }
 
 pub fn Refusal.reason(self, size: TownSize) -> LogLine {
