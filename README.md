@@ -23,7 +23,8 @@ one, side by side where they share an alley, and numbers the stretches in order.
 | large | 12 × 12 | 10 | 60 | 6 or more times | 174 steps | 0.7 s |
 
 It exits with 2 for a wrong command line, with 3 if a file can't be read or written, and with 1 if
-two hundred layouts in a row make no good puzzle, which no seed has been seen to do.
+there's no good puzzle. That means that `--open` would spoil it, or that two hundred layouts in a row
+failed, which no seed has been seen to do.
 
 ## Running a contest
 
@@ -32,6 +33,10 @@ two hundred layouts in a row make no good puzzle, which no seed has been seen to
     tmp/main 85 -s small --mark post.txt            # a mark for each entry, and the tally
 
 Each takes `-o`. Give only one of these and `--key`.
+
+Giving `--mark` and `-o` the very same name is a wrong command line, and leaves the entries alone.
+Other names for that file, such as `./post.txt` or a link, aren't caught, so the marks can still
+replace the entries that way.
 
 A walk starts at IN's dot, by day. N, E, S and W, in either case, are each one step, and N is up the
 page. A count from 1 to 99, directly before a letter, repeats it, so `3W` is `WWW`. Spaces, tabs and
@@ -53,6 +58,31 @@ numbered from 1, with counts spelled out. The exit code is 0 whatever the marks.
 
 Ten thousand entries add about 0.1 s.
 
+## Taking out one gate
+
+    tmp/main 85 -s small --open 6,3,S -o again.svg       # the same town, with one gate gone
+    tmp/main 85 -s small --open 6,3,S --key -o key.svg   # or --contest, --words or --mark
+
+`--open ROW,COLUMN,SIDE` names a gate by a square and a side of it. Rows count from 1 at the top, and
+columns from 1 at the left. The side is N, E, S or W, in either case, so `7,3,n` is the same gate.
+Headings use its E or S form: `No. 85 (7 × 7, open 6,3,S)`.
+
+That alley is then open at both hours, and the rest of the map stays as it is. The target, the key,
+the words and the marks are all those of the new town. The fewest steps may stay the same or fall,
+even below the number of squares.
+
+A malformed value, a square outside the town, or a side with no gate is a wrong command line.
+
+**Not every gate can go.** A gate is refused, with the reason and exit code 1, if without it:
+
+- the town could be crossed without ringing a bell, or
+- some shortest walk would double back fewer than three times, or
+- no shortest walk would do as the key. A key doubles back 3, 4 or 6 times or more, by its size, and
+  never takes an alley twice at the same hour, where it would hide its own line.
+
+Nothing is then printed or saved, so try another gate. In a survey of 1,050 towns, 42% of the small
+ones' gates could go, 56% of the medium ones' and 63% of the large ones'. One small town had none.
+
 ## What's proved
 
 For every town, by the rules in src/walking.stet:
@@ -73,10 +103,13 @@ For every town, by the rules in src/walking.stet:
 - Any other mark is true of those moves too: the first forbidden step and what forbids it, the steps
   too many and where they went astray, or the distance from OUT.
 - The moves for the key in words are the key's own steps, in order, and they're marked perfect.
-
+- `--open` never takes out a wall. Taking out a gate opens that alley and changes nothing else in the
+  town, so every walk that crossed it still does.
+- A gate is refused as spoiling the puzzle only for a reason that's true of the town without it.
 The proofs stop there. It's only tested that the SVG shows that walk, those borders and lanes, and
 those counts, and that the search for a town succeeds. So is all of the contest's text: reading a
-line into moves, which way each letter points, and writing out moves, marks and the tally.
+line into moves, which way each letter points, and writing out moves, marks and the tally. So are
+which gate a name such as `6,3,S` means, and that each output is made from the opened town.
 
 ## What's checked on every run
 
@@ -86,6 +119,9 @@ line into moves, which way each letter points, and writing out moves, marks and 
 
 A town that fails one of these is dropped, and the seed goes on to its next layout. It's proved that
 the designer returns no puzzle that fails them.
+
+With `--open`, they're all checked again but for the number of steps, and it's proved that no opened
+puzzle is returned that fails them.
 
 ## What's only tested
 
@@ -99,12 +135,15 @@ the designer returns no puzzle that fails them.
     and the number of shortest walks in that maze.
 - A contest's sheet has the whole puzzle, and below it a compass and a note that are the same for
   every town (test/read_contest.py).
+- With `--open`, the puzzle's map loses just that gate's bar and sign (test/read_opened.py). The keys
+  of five opened towns are followed too, and the marks of two are checked.
 - The printed marks are right. test/mark_entries.py reads two towns of each size from their sheets,
   and marks ten thousand entries for each by itself.
 - No entry stops the marking or changes another's mark. That's tried with random bytes, and with
   entries of 10 MB. The file has to fit in memory, with about twice its longest entry to spare.
-- The words fit on the page, for seeds of every length. The reader's machine picks the font, so
-  test/read_words.py measures them in a wide one, DejaVu Serif. A still wider font may not fit.
+- The words fit on the page, for seeds of every length, with and without `--open`. The reader's
+  machine picks the font, so test/read_words.py measures them in a wide one, DejaVu Serif. A still
+  wider font may not fit.
 - Sun and moon gates differ without color: one is light and spiky, and the other dark and round.
 - A seed yields a puzzle, and the same town as it always has. test/towns/ has a whole town of each
   size, and test/same_towns.stet has fingerprints of 77.
@@ -120,5 +159,6 @@ the designer returns no puzzle that fails them.
 | town, walking | The map, and the rules of walking it |
 | solver, puzzle | The search over place and hour, and the towns that it accepts |
 | layout, route, ties, designer | Laying out alleys, measuring a walk and those that tie with it, and moving gates |
+| gates, opening | `--open`: a gate's name, and the puzzle without that gate |
 | moves, distances, marking, entries, words | The contest: a written walk, the way out from each stop, the marks, and the key in words |
 | plan, palette, scenery, symbols, lanes, sheet | The pictures |
