@@ -314,3 +314,10 @@ test "a gate that would spoil the puzzle is refused, whatever is asked for" with
   )
   check_refused(town, gate, 1, reason)
 }
+
+test "only one gate can be taken out" with scenarios {
+  with_tool(() => {
+    result = run_command("85 -s small --open 6,3,S --open 6,1,E")
+    expect result.exit_code == 2 and result.stdout == "" and result.stderr.contains("only once")
+  })
+}
