@@ -40,7 +40,8 @@
 - With `--open`, if the first shortest walk that's found won't do as the key, one that ties with it
   is used.
 - A gate that `--open` refuses is refused for every output, so no puzzle is printed without a key.
-- `--open` can be given once. Its numbers may have zeros in front, but no signs or spaces.
+- The numbers in `--open` may have zeros in front, but no signs or spaces.
+- If `--open` is given twice, only the last counts, as with the other options.
 - The contest's compass and note go below the rules, and are the same for every town.
 - No town is known to strand a walker. If one did, that entry's mark would be
   `ends with no way to OUT`.

@@ -9,14 +9,11 @@ import ./opening { take_out }
 import ./sheet { contest_sheet, key_sheet, puzzle_sheet }
 import ./words { key_in_words }
 
-// An optional would keep just the last of two gates, where the user would expect both to go.
-type GateNames = List<cli.AnyText> where it.size <= 1, "can be given only once"
-
 // Draws a maze whose gates open by day or by night, as SVG.
 data Options {
   seed: Int,                 // any whole number; the same seed and size give the same town
   size: TownSize = :medium,  // 7, 9 or 12 squares on a side
-  open: GateNames,           // take out the gate at ROW,COLUMN,SIDE, such as 6,3,S
+  open: cli.AnyText?,        // take out the gate at ROW,COLUMN,SIDE, such as 6,3,S
   key: Bool,                 // draw the key instead of the puzzle
   contest: Bool,             // draw the puzzle with a compass, and a note on how to write a walk
   words: Bool,               // print the key in words, and count the perfect walks
@@ -43,7 +40,7 @@ fn main() -> u8 {
     return io.report(1, "alleys: no town from this seed made a good puzzle, so try another")
   }
 
-  if options.open.first()?.text() is some(name) {
+  if options.open?.text() is some(name) {
     gate = find_gate(puzzle.town, name) catch e {
       return cli.report(cli.invalid("alleys", "--open {quoted_line(name)}: {e.message}"))
     }

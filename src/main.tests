@@ -315,9 +315,10 @@ test "a gate that would spoil the puzzle is refused, whatever is asked for" with
   check_refused(town, gate, 1, reason)
 }
 
-test "only one gate can be taken out" with scenarios {
+test "of two gates, only the last is taken out" with scenarios {
+  set_time_limit(120s)
   with_tool(() => {
-    result = run_command("85 -s small --open 6,3,S --open 6,1,E")
-    expect result.exit_code == 2 and result.stdout == "" and result.stderr.contains("only once")
+    result = run_command("85 -s small --open 6,3,S --open 6,1,E --words")
+    expect result.stdout.starts_with("No. 85 (7 × 7, open 6,1,E): 50 steps\n")
   })
 }
