@@ -85,31 +85,43 @@ ones' gates could go, 56% of the medium ones' and 63% of the large ones'. One sm
 
 ## What's proved
 
-For every town, by the rules in src/walking.stet:
+These hold for every town, by the rules in src/walking.stet.
 
-- The walk that's found for the key goes from the entrance to the exit, a square at a time. It never
-  goes through a wall, or passes a gate at the wrong hour.
+The puzzle and its key:
+
+- The key goes from the entrance to the exit, a square at a time. It never goes through a wall, or
+  passes a gate at the wrong hour.
 - Its step count is the true minimum.
-- A town that can be crossed without ringing a bell is rejected. A town that can be crossed, but only
-  by ringing one, passes that test.
-- Splitting a walk into stretches of day and night keeps every step, in order and at its own hour.
-- The town's list of borders misses no wall or gate.
+- A town that can be crossed without ringing a bell is rejected. One that can be crossed only by
+  ringing a bell passes that test.
+- The key's stretches of day and night have all of its steps, in order and at the right hours.
+- Where day and night share an alley in the key, they're given opposite sides of it.
+- The list of walls and gates that the map is drawn from misses none.
 - A walk's double backs are counted rightly, as NOTES.md defines them.
-- The search through the walks that tie with the key misses none that doubles back too seldom, at
-  either hour, and reports no other kind.
-- If a walk never takes an alley twice at the same hour, two steps that share an alley are given its
-  two different lanes.
+- If any shortest walk doubles back fewer than three times, the program finds one that does. It
+  raises no false alarm.
+
+The contest:
+
 - An entry's moves are marked perfect exactly when they cross the town in the fewest steps.
 - Any other mark is true of those moves too: the first forbidden step and what forbids it, the steps
   too many and where they went astray, or the distance from OUT.
 - The moves for the key in words are the key's own steps, in order, and they're marked perfect.
-- `--open` never takes out a wall. Taking out a gate opens that alley and changes nothing else in the
-  town, so every walk that crossed it still does.
-- A gate is refused as spoiling the puzzle only for a reason that's true of the town without it.
-The proofs stop there. It's only tested that the SVG shows that walk, those borders and lanes, and
-those counts, and that the search for a town succeeds. So is all of the contest's text: reading a
-line into moves, which way each letter points, and writing out moves, marks and the tally. So are
-which gate a name such as `6,3,S` means, and that each output is made from the opened town.
+
+Taking out a gate:
+
+- `--open` never takes out a wall. It opens the gate's alley and changes nothing else in the maze, so
+  every walk that crossed the town still does.
+- When a gate is refused for spoiling the puzzle, the reason is true of the town without it.
+
+The proofs don't cover what's read or printed. These parts are only tested:
+
+- Drawing the town, the key and their numbers as SVG.
+- Reading an entry into moves, and which way N, E, S and W point.
+- Writing out the marks, the tally, and the key in words with a line for each stretch.
+- Counting the perfect walks, for the last line of `--words`.
+- Which gate, if any, a name such as `6,3,S` means, and that each output uses the opened town.
+- That a seed yields a puzzle at all.
 
 ## What's checked on every run
 
@@ -140,7 +152,8 @@ puzzle is returned that fails them.
 - The printed marks are right. test/mark_entries.py reads two towns of each size from their sheets,
   and marks ten thousand entries for each by itself.
 - No entry stops the marking or changes another's mark. That's tried with random bytes, and with
-  entries of 10 MB. The file has to fit in memory, with about twice its longest entry to spare.
+  entries of 10 MB. The file and all its marks have to fit in memory, with about twice its longest
+  entry to spare.
 - The words fit on the page, for seeds of every length, with and without `--open`. The reader's
   machine picks the font, so test/read_words.py measures them in a wide one, DejaVu Serif. A still
   wider font may not fit.
