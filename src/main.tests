@@ -212,14 +212,29 @@ test "marks are saved only if the entries can be read" with scenarios {
   })
 }
 
+fn check_entries_are_kept(options: Str) {
+  result = run_command("85 -s small {options}")
+  expect read_file("post.txt") == "Card 1: S\n"
+  expect result.exit_code == 2 and result.stdout == "" and result.stderr.contains("same file")
+}
+
 test "marks can't be saved under the entries' own name" with scenarios {
   with_tool(() => {
     write_file("post.txt", "Card 1: S\n")
-    for files in ["--mark post.txt -o post.txt", "--out=post.txt --mark=post.txt"] {
-      result = run_command("85 -s small {files}")
-      expect result.exit_code == 2 and result.stdout == "" and result.stderr.contains("same file")
-      expect read_file("post.txt") == "Card 1: S\n"
-    }
+    check_entries_are_kept("--mark post.txt -o post.txt")
+    check_entries_are_kept("--out=post.txt --mark=post.txt")
+    check_entries_are_kept("--mark lost.txt -o lost.txt")
+    check_entries_are_kept("--mark post.txt -o ./post.txt")
+  })
+}
+
+test "marks can be saved over a copy of the entries" with scenarios {
+  set_time_limit(120s)
+  with_tool(() => {
+    for path in ["post.txt", "copy/post.txt"] { write_file(path, "Card 1: S\n") }
+    expect run_command("85 -s small --mark post.txt -o copy/post.txt") == CommandResult {}
+    expect read_file("post.txt") == "Card 1: S\n"
+    expect read_file("copy/post.txt") == "Card 1: ends 51 steps from OUT\nPerfect: 0 of 1\n"
   })
 }
 
