@@ -34,6 +34,15 @@ Options is cli.Cli {
   out as "-o --out"
 }
 
+// A file that was read is never saved over, whatever it's called. Nothing else writes a file.
+claim before io.save_or_print(out, _) {
+  every io.read(entries, _) returned _ {
+    if out is some(marks) { io.is_same_file(entries, marks) returned false }
+  }
+}
+
+claim never uses files except [io.read, io.is_same_file, io.save_or_print]
+
 fn main() -> u8 {
   options = cli.read<Options>("alleys") catch e { return cli.report(e) }
   var puzzle = design(options.seed, options.size) catch _ {
