@@ -23,6 +23,7 @@
 10. No entry, however long or garbled, stops the marking or changes another's mark.
 11. With `--open`, the target, the key, the words and the marks are all those of the town without
     that gate, and nothing else on the map changes.
+12. Marking never changes the file of entries.
 
 ## Other rules
 - A tower stands on a square, and its bell rings at every step onto it. The walker may turn back
@@ -36,7 +37,7 @@
 - A town has as many sun gates as moon gates, until `--open` takes one out. Some gates and bells are
   only decoys.
 - No gate stands beside a tower, and no tower beside another, the entrance or the exit.
-- `--out` replaces a file that's already there, unless `--mark` was given the very same name.
+- `--out` replaces a file that's already there, unless it's the one being marked.
 - With `--open`, if the first shortest walk that's found won't do as the key, one that ties with it
   is used.
 - A gate that `--open` refuses is refused for every output, so no puzzle is printed without a key.

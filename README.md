@@ -34,9 +34,8 @@ failed, which no seed has been seen to do.
 
 Each takes `-o`. Give only one of these and `--key`.
 
-Giving `--mark` and `-o` the very same name is a wrong command line, and leaves the entries alone.
-Other names for that file, such as `./post.txt` or a link, aren't caught, so the marks can still
-replace the entries that way.
+An `-o` that leads to the file being marked, by any path or link, is a wrong command line, and
+nothing is printed or saved. The shell's `>` and `>>` aren't checked, so save the marks with `-o`.
 
 A walk starts at IN's dot, by day. N, E, S and W, in either case, are each one step, and N is up the
 page. A count from 1 to 99, directly before a letter, repeats it, so `3W` is `WWW`. Spaces, tabs and
@@ -107,6 +106,8 @@ The contest:
 - Any other mark is true of those moves too: the first forbidden step and what forbids it, the steps
   too many and where they went astray, or the distance from OUT.
 - The moves for the key in words are the key's own steps, in order, and they're marked perfect.
+- The marks are saved only after the system has said that `-o` isn't the file being marked, and the
+  program writes no other file.
 
 Taking out a gate:
 
@@ -117,6 +118,7 @@ Taking out a gate:
 The proofs don't cover what's read or printed. These parts are only tested:
 
 - Drawing the town, the key and their numbers as SVG.
+- That the system knows one file by each of its paths and links (test/keep_entries.sh).
 - Reading an entry into moves, and which way N, E, S and W point.
 - Writing out the marks, the tally, and the key in words with a line for each stretch.
 - Counting the perfect walks, for the last line of `--words`.

@@ -21,9 +21,7 @@ data Options {
   out: cli.File?,            // save the result here instead of printing it
 }
   where Int(key) + Int(contest) + Int(words) + Int(mark is not none) <= 1,
-    "give only one of --key, --contest, --words and --mark",
-    not (mark is some(entries) and out is some(marks) and entries.text() == marks.text()),
-    "--mark and --out name the same file, so the marks would replace the entries"
+    "give only one of --key, --contest, --words and --mark"
 
 Options is cli.Cli {
   seed as "SEED",
@@ -45,6 +43,12 @@ claim never uses files except [io.read, io.is_same_file, io.save_or_print]
 
 fn main() -> u8 {
   options = cli.read<Options>("alleys") catch e { return cli.report(e) }
+  would_lose_entries = options.out_is_the_entries() catch e { return io.report(3, "alleys: {e}") }
+  if would_lose_entries {
+    reason: LogLine = "--mark and --out name the same file, so the marks would replace the entries"
+    return cli.report(cli.invalid("alleys", reason))
+  }
+
   var puzzle = design(options.seed, options.size) catch _ {
     return io.report(1, "alleys: no town from this seed made a good puzzle, so try another")
   }
@@ -77,4 +81,12 @@ fn main() -> u8 {
   }
 
   0
+}
+
+fn Options.out_is_the_entries(self) -> Bool {
+  entries = @mark else return false
+  out = @out else return false
+
+  // One name that's given twice is wrong even if there's no such file.
+  entries.text() == out.text() or io.is_same_file(entries.path(), out.path())
 }
