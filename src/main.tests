@@ -330,10 +330,23 @@ test "a gate that would spoil the puzzle is refused, whatever is asked for" with
   check_refused(town, gate, 1, reason)
 }
 
-test "of two gates, only the last is taken out" with scenarios {
+test "an option that's given twice is named, and nothing is saved" with scenarios {
   set_time_limit(120s)
+  (option, arguments) = each(
+    ("--mark", "-s small --mark old.svg --mark tue.txt -o old.svg"),
+    ("--mark", "--mark tue.txt --mark=tue.txt"),
+    ("--open", "-s small --open 6,3,S --words --open 6,1,E"),
+    ("--open", "-s small --open=6,3,S --open 6,3,S"),
+    ("--size", "-s small --size large -o old.svg"),
+    ("--size", "-s medium -smedium"),
+    ("--out", "--out old.svg -o new.svg"),
+    ("--out", "-o old.svg -ko old.svg"),
+  )
   with_tool(() => {
-    result = run_command("85 -s small --open 6,3,S --open 6,1,E --words")
-    expect result.stdout.starts_with("No. 85 (7 × 7, open 6,1,E): 50 steps\n")
+    write_file("tue.txt", "Card 2: W\n")
+    result = run_command("85 {arguments}")
+    expect read_file("old.svg") == "an earlier picture" and read_file("new.svg") is none
+    expect result.exit_code == 2 and result.stdout == ""
+    expect result.stderr.contains("{option} was given twice")
   })
 }
