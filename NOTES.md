@@ -23,7 +23,7 @@
 10. No entry, however long or garbled, stops the marking or changes another's mark.
 11. With `--open`, the target, the key, the words and the marks are all those of the town without
     that gate, and nothing else on the map changes.
-12. Marking never changes the file of entries.
+12. Marking never changes the file of entries, and never silently skips a file that I named.
 
 ## Other rules
 - A tower stands on a square, and its bell rings at every step onto it. The walker may turn back
@@ -42,7 +42,7 @@
   is used.
 - A gate that `--open` refuses is refused for every output, so no puzzle is printed without a key.
 - The numbers in `--open` may have zeros in front, but no signs or spaces.
-- If `--open` is given twice, only the last counts, as with the other options.
+- A flag, such as `--key`, may be given twice, since nothing is lost by it.
 - The contest's compass and note go below the rules, and are the same for every town.
 - No town is known to strand a walker. If one did, that entry's mark would be
   `ends with no way to OUT`.

@@ -22,6 +22,9 @@ one, side by side where they share an alley, and numbers the stretches in order.
 | medium (default) | 9 × 9 | 7 | 34 | 4 or more times | 96 steps | 0.2 s |
 | large | 12 × 12 | 10 | 60 | 6 or more times | 174 steps | 0.7 s |
 
+Giving `--size`, `--open`, `--mark` or `--out` twice is a wrong command line, in either spelling,
+and even with the same value.
+
 It exits with 2 for a wrong command line, with 3 if a file can't be read or written, and with 1 if
 there's no good puzzle. That means that `--open` would spoil it, or that two hundred layouts in a row
 failed, which no seed has been seen to do.

@@ -42,7 +42,7 @@ claim before io.save_or_print(out, _) {
 claim never uses files except [io.read, io.is_same_file, io.save_or_print]
 
 fn main() -> u8 {
-  options = cli.read<Options>("alleys") catch e { return cli.report(e) }
+  options = cli.read<Options>("alleys", reject_repeats: true) catch e { return cli.report(e) }
   would_lose_entries = options.out_is_the_entries() catch e { return io.report(3, "alleys: {e}") }
   if would_lose_entries {
     reason: LogLine = "--mark and --out name the same file, so the marks would replace the entries"
