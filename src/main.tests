@@ -285,6 +285,31 @@ test "with a gate out, the marks are the new town's" with scenarios {
   })
 }
 
+const two_weeks = """
+  This week: S E 2S W N W E S E 2N W N 4W S W N S E N 2E 2S W S N W 2S W 2S 2E 2N E W 2S 3E
+  Last week: S E 2S W N W E S E 2N W N 4W S W N S E N 2E 2S W S N W 2S W 2S 2E 2N E 3W 2S 5E
+
+  """
+
+test "the marks say which town they're for, even if there are none" with scenarios {
+  set_time_limit(120s)
+  marks = """
+    No. 85 (7 × 7): 52 steps
+    This week: blocked at step 45 by a moon gate
+    Last week: perfect, 52 steps
+    Perfect: 1 of 2
+
+    """
+  with_tool(() => {
+    write_file("post.txt", two_weeks)
+    expect run_command("85 -s small --mark post.txt") == CommandResult { stdout: marks }
+
+    write_file("empty.txt", "")
+    expect run_command("85 -s small --open 7,3,n --mark empty.txt")
+      == CommandResult { stdout: "No. 85 (7 × 7, open 6,3,S): 48 steps\nPerfect: 0 of 0\n" }
+  })
+}
+
 test "each sheet names the gate that's out, and has the new target" with scenarios {
   set_time_limit(120s)
   (option, heading) = each(
