@@ -310,6 +310,21 @@ test "the marks say which town they're for, even if there are none" with scenari
   })
 }
 
+test "every output names its town and its target" with scenarios {
+  set_time_limit(120s)
+  (opening, name, target) = each(
+    ("", "No. 85 (7 × 7)", "52 steps"),
+    ("--open 6,2,w", "No. 85 (7 × 7, open 6,1,E)", "50 steps"),
+  )
+  choice = each("", "--key", "--contest", "--words", "--mark post.txt")
+  with_tool(() => {
+    write_file("post.txt", two_weeks)
+    expect run_command("85 -s small {opening} {choice} -o saved") == CommandResult {}
+    expect read_file("saved") is some(output)
+      and output.lines().any(line => line.contains(name) and line.contains(target))
+  })
+}
+
 test "each sheet names the gate that's out, and has the new target" with scenarios {
   set_time_limit(120s)
   (option, heading) = each(
