@@ -24,6 +24,7 @@
 11. With `--open`, the target, the key, the words and the marks are all those of the town without
     that gate, and nothing else on the map changes.
 12. Marking never changes the file of entries, and never silently skips a file that I named.
+13. Every output says which town it's for, and its fewest steps.
 
 ## Other rules
 - A tower stands on a square, and its bell rings at every step onto it. The walker may turn back

@@ -49,8 +49,9 @@ Each line of the file is a label, a colon and a walk, as in `Card 1: S E 2S W`. 
 empty, labels may repeat, blank lines are skipped, and Windows line endings are fine. Steps are
 numbered from 1, with counts spelled out. The exit code is 0 whatever the marks.
 
-| Mark | Meaning |
+| Line of the marks | Meaning |
 |-|-|
+| `No. 85 (7 × 7): 52 steps` | The town that they're for, as in `--words`. It comes first, even for an empty file |
 | `Card 1: perfect, 52 steps` | It ends at OUT in the fewest steps, whether or not it's the key's walk |
 | `Card 2: 54 steps, 2 too many, astray at step 2` | It ends at OUT, but after that step it could no longer be perfect |
 | `Card 3: blocked at step 13 by a sun gate` | That's its first forbidden step. It may also be `a wall` or `a moon gate` |
@@ -123,7 +124,8 @@ The proofs don't cover what's read or printed. These parts are only tested:
 - Drawing the town, the key and their numbers as SVG.
 - That the system knows one file by each of its paths and links (test/keep_entries.sh).
 - Reading an entry into moves, and which way N, E, S and W point.
-- Writing out the marks, the tally, and the key in words with a line for each stretch.
+- Writing out the town's name, the marks, the tally, and the key in words with a line for each
+  stretch.
 - Counting the perfect walks, for the last line of `--words`.
 - Which gate, if any, a name such as `6,3,S` means, and that each output uses the opened town.
 - That a seed yields a puzzle at all.

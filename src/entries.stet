@@ -3,17 +3,19 @@
 import ./distances { Distances }
 import ./marking { Mark, mark }
 import ./moves { Move, read_moves }
-import ./town { Town, Way }
+import ./puzzle { Puzzle }
+import ./town { Way }
+import ./words { title_line }
 
 const blanks = ascii_set(" \t")
 const byte_order_mark = "\u{feff}"
 
 data Entry { label: Text, moves: List<Move> }
 
-// Returns a line for each entry, and then the tally.
-pub fn mark_entries(town: Town, file: [u8]) -> Text {
-  distances = Distances.of(town)
-  var report = "", line_number = 0, entries = 0, perfect = 0
+// Returns a line that names the town, a line for each entry, and then the tally.
+pub fn mark_entries(puzzle: Puzzle, seed: Int, file: [u8]) -> Text {
+  distances = Distances.of(puzzle.town)
+  var report = title_line(puzzle, seed), line_number = 0, entries = 0, perfect = 0
   for raw_line in (file.strip_prefix(byte_order_mark) else file).split('\n') {
     line_number += 1
     line = raw_line.strip_suffix("\r") else raw_line

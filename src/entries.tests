@@ -1,8 +1,12 @@
 import ./sketches { sketch }
 
-fn report_on(file: [u8]) -> Text { mark_entries(sketch("A-B-.mZ"), file) }
+// Checks the first line, and returns the rest.
+fn report_on(file: [u8]) -> Text {
+  report = mark_entries(Puzzle.of(sketch("A-B-.mZ")), 9, file)
+  report.strip_prefix("No. 9 (4 × 4): 3 steps\n") else panic("the marks don't name their town")
+}
 
-test "a file with no entries has only a tally" {
+test "a file with no entries has no marks, but a tally" {
   expect report_on(each("", "\n", " \t\r\n\r\n", "\u{feff}")) == "Perfect: 0 of 0\n"
 }
 

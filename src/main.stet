@@ -71,7 +71,7 @@ fn main() -> u8 {
     key_in_words(puzzle, options.seed)
   } else if options.mark is some(file) {
     entries = io.read(file.path()) catch e { return io.report(3, "alleys: {e}") }
-    mark_entries(puzzle.town, entries)
+    mark_entries(puzzle, options.seed, entries)
   } else {
     puzzle_sheet(puzzle, options.seed)
   }

@@ -109,6 +109,7 @@ test "each entry is marked, and then they're tallied" with scenarios {
 
     """
   marks = """
+    No. 85 (7 × 7): 52 steps
     Card 1: perfect, 52 steps
     Card 2: 54 steps, 2 too many, astray at step 2
     Card 3: blocked at step 13 by a sun gate
@@ -137,6 +138,7 @@ test "ties are perfect, however they're written" with scenarios {
     From outside: 2S W S 2W S 2W N W N E N 3E S 2W E N E 2S W S 2W N W N E N 2W S W N 6S E 4N S W 3S E 2N 3E S E S 2E 2S E 3N 2W N 2E 2N 2S 2W S 2W N W S W S E S W S 2W N E W S 2E N 3E W S
     """
   marks = """
+    No. 1 (9 × 9): 108 steps
     The key: perfect, 108 steps
     A tie: perfect, 108 steps
     A tie: perfect, 108 steps
@@ -174,6 +176,7 @@ test "near misses and garbled lines get their own marks" with scenarios {
 
     """
   marks = """
+    No. 85 (7 × 7): 52 steps
     Back again: 54 steps, 2 too many, astray at step 53
     Past it: ends 1 step from OUT
     Too far: blocked at step 53 by a wall
@@ -208,7 +211,7 @@ test "marks are saved only if the entries can be read" with scenarios {
 
     write_file("empty.txt", "")
     expect run_command("7 -s small --mark empty.txt -o marks.txt") == CommandResult {}
-    expect read_file("marks.txt") == "Perfect: 0 of 0\n"
+    expect read_file("marks.txt") == "No. 7 (7 × 7): 65 steps\nPerfect: 0 of 0\n"
   })
 }
 
@@ -234,7 +237,8 @@ test "marks can be saved over a copy of the entries" with scenarios {
     for path in ["post.txt", "copy/post.txt"] { write_file(path, "Card 1: S\n") }
     expect run_command("85 -s small --mark post.txt -o copy/post.txt") == CommandResult {}
     expect read_file("post.txt") == "Card 1: S\n"
-    expect read_file("copy/post.txt") == "Card 1: ends 51 steps from OUT\nPerfect: 0 of 1\n"
+    expect read_file("copy/post.txt")
+      == "No. 85 (7 × 7): 52 steps\nCard 1: ends 51 steps from OUT\nPerfect: 0 of 1\n"
   })
 }
 
@@ -271,6 +275,7 @@ test "with a gate out, the marks are the new town's" with scenarios {
 
     """
   marks = """
+    No. 1 (9 × 9, open 6,6,E): 98 steps
     New: perfect, 98 steps
     A tie: perfect, 98 steps
     Last week: 108 steps, 10 too many, astray at step 63

@@ -8,12 +8,16 @@ import ./sheet { label }
 
 pub fn key_in_words(puzzle: Puzzle, seed: Int) -> Text {
   route = Route.of(puzzle.key)
-  var words = "{label(puzzle, seed)}: {puzzle.step_count()} steps\n"
+  var words = title_line(puzzle, seed)
   for i, moves in moves_by_stretch(route) {
     words.add("{i + 1}. By {route.stretches[i].hour}: {write_moves(moves)}\n")
   }
 
   words + "Perfect walks: {Distances.of(puzzle.town).count_perfect_walks()}\n"
+}
+
+pub fn title_line(puzzle: Puzzle, seed: Int) -> Text {
+  "{label(puzzle, seed)}: {puzzle.step_count()} steps\n"
 }
 
 fn moves_by_stretch(route: Route) -> List<List<Move>> {

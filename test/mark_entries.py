@@ -59,7 +59,7 @@ class Judge:
 
 
 def marked(seed, size, lines, *options):
-    """Returns the program's report, and how many seconds of work it took."""
+    """Returns the lines of the program's report, and how many seconds of work it took."""
     with tempfile.NamedTemporaryFile() as file:
         file.write(b"\n".join(lines))
         file.flush()
@@ -75,7 +75,8 @@ def check(seed, size, *options):
     perfect = sum(mark.startswith("perfect") for mark in marks)
     lines = [f"{i}: {rng.choice([str.lower, with_counts])(walk)}".encode() for i, walk in enumerate(walks)]
     report, seconds = marked(seed, size, lines, *options)
-    expected = [f"{i}: {mark}" for i, mark in enumerate(marks)] + [f"Perfect: {perfect} of {ENTRIES}"]
+    title = run(seed, "--size", size, *options, "--words").decode().splitlines()[0]
+    expected = [title, *(f"{i}: {mark}" for i, mark in enumerate(marks)), f"Perfect: {perfect} of {ENTRIES}"]
     for line, expected_line in zip(report, expected, strict=True):
         assert line == expected_line, f"{line}, but should be {expected_line}"
     _, bare_seconds = marked(seed, size, [], *options)
@@ -93,6 +94,7 @@ def check_huge_entries():
         b"Key:" + key,
     ]
     assert marked(85, "small", lines)[0] == [
+        "No. 85 (7 × 7): 52 steps",
         "Pacing: 10000052 steps, 10000000 too many, astray at step 2",
         "Bumping: blocked at step 1 by a wall",
         "Line 3: can't be read",
