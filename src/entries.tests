@@ -44,3 +44,51 @@ test "no line changes another's mark" (label: List<u8>, walk: List<u8>) {
   expect lines[lines.size - 3..lines.size - 1]
     == ["Bo: ends 1 step from OUT", "Line 4: can't be read"]
 }
+
+test "a lone carriage return ends a line, and one before a line feed doesn't end two" {
+  expect report_on("Al: 3E\rBo: 3E\r\n?\n\r?\r\r\n?\r") == """
+    Al: perfect, 3 steps
+    Bo: perfect, 3 steps
+    Line 3: can't be read
+    Line 5: can't be read
+    Line 7: can't be read
+    Perfect: 2 of 5
+
+    """
+}
+
+type ByteOrder = little | big
+
+fn units_of(text: Str) -> List<u16> {
+  var units = List<u16>()
+  units.extend_utf16(text)
+  units
+}
+
+// The file begins with a byte order mark.
+fn in_utf16(units: [u16], order: ByteOrder) -> List<u8> {
+  var file = List<u8>()
+  for unit in units_of("\u{feff}") + units {
+    if order == :little { file.put_le16(unit) } else { file.put_be16(unit) }
+  }
+
+  file
+}
+
+test "a file in UTF-16 is marked, though its characters hold the bytes of a line ending" {
+  expect report_on(in_utf16(units_of("Zoë 🌙: 3E\r\n\u{d0a}\u{a0d}: 3E"), each(ByteOrder.all)))
+    == "Zoë 🌙: perfect, 3 steps\n\u{d0a}\u{a0d}: perfect, 3 steps\nPerfect: 2 of 2\n"
+}
+
+test "half a character in UTF-16 spoils a walk, but not a label or the next line" {
+  half: u16 = each(0xd83c, 0xdf19)
+  units = units_of("?: 3E\nAl: 3E?\nBo: 3E").map(unit => if unit == u16('?') { half } else { unit })
+  expect report_on(in_utf16(units, each(ByteOrder.all)))
+    == "\u{fffd}: perfect, 3 steps\nLine 2: can't be read\nBo: perfect, 3 steps\nPerfect: 2 of 3\n"
+}
+
+test "an odd last byte in UTF-16 spoils only its own line" {
+  text = each("Al: 3E\n", "Al: 3E\nBo: 3E")
+  file = in_utf16(units_of(text), each(ByteOrder.all)) + [each(u8(0), ' ', '\n')]
+  expect report_on(file) == "Al: perfect, 3 steps\nLine 2: can't be read\nPerfect: 1 of 2\n"
+}
