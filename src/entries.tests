@@ -1,3 +1,4 @@
+import ./moves { write_moves }
 import ./sketches { sketch }
 
 // Checks the first line, and returns the rest.
@@ -91,4 +92,27 @@ test "an odd last byte in UTF-16 spoils only its own line" {
   text = each("Al: 3E\n", "Al: 3E\nBo: 3E")
   file = in_utf16(units_of(text), each(ByteOrder.all)) + [each(u8(0), ' ', '\n')]
   expect report_on(file) == "Al: perfect, 3 steps\nLine 2: can't be read\nPerfect: 1 of 2\n"
+}
+
+type Line = blank | perfect(label: Text) | entry(label: Text, moves: List<Move>) | other(Text)
+
+fn Line.written(self) -> Text {
+  text = match self {
+    :blank => ""
+    :perfect(label) => "{label}: 3E"
+    :entry(label, moves) => "{label}: {write_moves(moves)}"
+    :other(other) => other
+  }
+
+  text.replace("\r", "").replace("\n", "")
+}
+
+test "entries get the same marks in any encoding, with any line ending" (drawn: List<Line>) {
+  lines = ([Line.perfect("Al")] + drawn).map(line => line.written())
+  marks = report_on(lines.join("\n"))
+  for ending in ["\n", "\r\n", "\r"] {
+    text = lines.join(ending)
+    expect report_on(text) == marks and report_on("\u{feff}{text}{ending}") == marks
+    for order in ByteOrder.all { expect report_on(in_utf16(units_of(text), order)) == marks }
+  }
 }
