@@ -25,6 +25,7 @@
     that gate, and nothing else on the map changes.
 12. Marking never changes the file of entries, and never silently skips a file that I named.
 13. Every output says which town it's for, and its fewest steps.
+14. The same entries get the same marks, in UTF-8 or UTF-16, and with any of the three line endings.
 
 ## Other rules
 - A tower stands on a square, and its bell rings at every step onto it. The walker may turn back
@@ -48,7 +49,7 @@
 - No town is known to strand a walker. If one did, that entry's mark would be
   `ends with no way to OUT`.
 - A count may have zeros in front, so `03W` is `3W`.
-- A line of entries is blank if it has only spaces and tabs. A byte order mark at the top of the
-  file is ignored.
+- A line of entries is blank if it has only spaces and tabs. One byte order mark at the top of the
+  file is ignored, and any other is an ordinary character.
 - A label is printed as it was written, but with � for bytes that aren't UTF-8, and for the control
   characters that could make a terminal redraw other marks: escape, shift out and U+0080 to U+009F.

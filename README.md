@@ -46,8 +46,16 @@ commas between moves mean nothing. A very last step S from OUT's dot, through th
 isn't counted. Any other step out of the town meets a wall.
 
 Each line of the file is a label, a colon and a walk, as in `Card 1: S E 2S W`. The walk may be
-empty, labels may repeat, blank lines are skipped, and Windows line endings are fine. Steps are
-numbered from 1, with counts spelled out. The exit code is 0 whatever the marks.
+empty, labels may repeat, and blank lines are skipped. Steps are numbered from 1, with counts
+spelled out. The exit code is 0 whatever the marks.
+
+A line ends with a line feed, a carriage return, or a carriage return and then a line feed. A file
+that begins with a UTF-16 byte order mark, in either order, is read as UTF-16. A broken character,
+or an odd last byte, counts as �, and touches only its own line. Nothing else is guessed at:
+
+- Other files are taken as UTF-8.
+- A label can't hold a colon, so `Mon 10:30 Ann: S E` can't be read.
+- Every line that isn't blank counts as an entry, even a mail header.
 
 | Line of the marks | Meaning |
 |-|-|
@@ -158,6 +166,8 @@ puzzle is returned that fails them.
   of five opened towns are followed too, and the marks of two are checked.
 - The printed marks are right. test/mark_entries.py reads two towns of each size from their sheets,
   and marks ten thousand entries for each by itself.
+- The same entries get the same marks in UTF-8 and UTF-16, and with each line ending. That's tried
+  with generated files.
 - No entry stops the marking or changes another's mark. That's tried with random bytes, and with
   entries of 10 MB. The file and all its marks have to fit in memory, with about twice its longest
   entry to spare.
@@ -181,4 +191,5 @@ puzzle is returned that fails them.
 | layout, route, ties, designer | Laying out alleys, measuring a walk and those that tie with it, and moving gates |
 | gates, opening | `--open`: a gate's name, and the puzzle without that gate |
 | moves, distances, marking, entries, words | The contest: a written walk, the way out from each stop, the marks, and the key in words |
+| lines | The lines of a file of entries, in any of its encodings |
 | plan, palette, scenery, symbols, lanes, sheet | The pictures |

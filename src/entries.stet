@@ -1,6 +1,7 @@
 // Marks a file of readers' entries. It's read as bytes, so that a line that isn't UTF-8 can't spoil
 // the others.
 import ./distances { Distances }
+import ./lines { each_line }
 import ./marking { Mark, mark }
 import ./moves { Move, read_moves }
 import ./puzzle { Puzzle }
@@ -8,7 +9,6 @@ import ./town { Way }
 import ./words { title_line }
 
 const blanks = ascii_set(" \t")
-const byte_order_mark = "\u{feff}"
 
 data Entry { label: Text, moves: List<Move> }
 
@@ -16,10 +16,9 @@ data Entry { label: Text, moves: List<Move> }
 pub fn mark_entries(puzzle: Puzzle, seed: Int, file: [u8]) -> Text {
   distances = Distances.of(puzzle.town)
   var report = title_line(puzzle, seed), line_number = 0, entries = 0, perfect = 0
-  for raw_line in (file.strip_prefix(byte_order_mark) else file).split('\n') {
+  each_line(file, line => {
     line_number += 1
-    line = raw_line.strip_suffix("\r") else raw_line
-    if line.trim_chars(blanks).is_empty() { continue }
+    if line.trim_chars(blanks).is_empty() { return }
     entries += 1
     if read_entry(line) is some(entry) {
       verdict = mark(distances, entry.moves)
@@ -28,7 +27,7 @@ pub fn mark_entries(puzzle: Puzzle, seed: Int, file: [u8]) -> Text {
     } else {
       report.add("Line {line_number}: can't be read\n")
     }
-  }
+  })
 
   report + "Perfect: {perfect} of {entries}\n"
 }

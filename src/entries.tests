@@ -39,7 +39,7 @@ test "a label can't send the terminal back to the line above" {
 }
 
 test "no line changes another's mark" (label: List<u8>, walk: List<u8>) {
-  garbled = concat([label, each("", ":"), walk]).filter(byte => byte != '\n')
+  garbled = concat([label, each("", ":"), walk]).filter(byte => byte is not '\n' | '\r')
   lines = report_on(concat(["Al: 3E\n", garbled, "\nBo: 2E\nCy"])).lines().map(line => copy line)
   expect lines.size <= 5 and lines[0] == "Al: perfect, 3 steps"
   expect lines[lines.size - 3..lines.size - 1]

@@ -90,7 +90,7 @@ def check_huge_entries():
         b"Pacing: " + b"SN" * 5_000_000 + key,
         b"Bumping: " + b"99N" * 3_000_000,
         b"Counting: " + b"9" * 10_000_000 + b"S",
-        b"Noise: " + random.Random(1).randbytes(10_000_000).replace(b"\n", b""),
+        b"Noise: " + random.Random(1).randbytes(10_000_000).translate(None, b"\r\n"),
         b"Key:" + key,
     ]
     assert marked(85, "small", lines)[0] == [
