@@ -202,6 +202,40 @@ test "near misses and garbled lines get their own marks" with scenarios {
   })
 }
 
+test "full stops and no-break spaces cost a right answer nothing" with scenarios {
+  set_time_limit(120s)
+  key = "S E 2S W N W E S E 2N W N 4W S W N S E N 2E 2S W S N W 2S W 2S 2E 2N E 3W 2S 5E"
+  entries = concat([
+    "Stop: {key}.\r",
+    "Stops: {key.replace(" ", ". ")}.\r",
+    "\u{a0}\r\n",
+    " Mrs Voilà : {key} \n".replace(" ", "\u{a0}"),
+    "\r",
+    "Count apart: S E 2.S\r",
+    "Count apart: S E 2\u{a0}S\r\n",
+    "\u{a0}: {key}\r",
+    "No. 9: .\r",
+    "Mon 10:30 Ann: {key}\r",
+  ])
+  marks = """
+    No. 85 (7 × 7): 52 steps
+    Stop: perfect, 52 steps
+    Stops: perfect, 52 steps
+    Mrs\u{a0}Voilà: perfect, 52 steps
+    Line 6: can't be read
+    Line 7: can't be read
+    Line 8: can't be read
+    No. 9: ends 52 steps from OUT
+    Line 10: can't be read
+    Perfect: 3 of 8
+
+    """
+  with_tool(() => {
+    write_file("mixed.txt", entries)
+    expect run_command("85 -s small --mark mixed.txt") == CommandResult { stdout: marks }
+  })
+}
+
 test "marks are saved only if the entries can be read" with scenarios {
   set_time_limit(120s)
   with_tool(() => {
