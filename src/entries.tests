@@ -116,3 +116,30 @@ test "entries get the same marks in any encoding, with any line ending" (drawn: 
     for order in ByteOrder.all { expect report_on(in_utf16(units_of(text), order)) == marks }
   }
 }
+
+table Blank      | text: Str {
+  space          | " "
+  tab            | "\t"
+  no_break_space | "\u{a0}"
+}
+
+type Gap = blank(Blank) | comma | full_stop
+
+fn Gap.text(self) -> Str {
+  match self {
+    :blank(blank) => blank.text
+    :comma => ","
+    :full_stop => "."
+  }
+}
+
+test "no spacing changes a mark" (margin: List<Blank>, gaps: List<Gap>, moves: List<Move>) {
+  // In UTF-8, this label begins with a no-break space's first byte, and ends with its last.
+  label = "«Mrs\u{a0}Voilà"
+  around = margin.map(blank => blank.text).join("")
+  gap = gaps.map(each_gap => each_gap.text()).join("")
+  for walk in ["E 2E", write_moves(moves)] {
+    marks = report_on("{around}\n{around}{label}{around}:{gap}{walk.replace(" ", gap)}{gap}")
+    expect marks.starts_with("{label}: ") and marks == report_on("{label}:{walk}")
+  }
+}
