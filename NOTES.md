@@ -49,7 +49,7 @@
 - No town is known to strand a walker. If one did, that entry's mark would be
   `ends with no way to OUT`.
 - A count may have zeros in front, so `03W` is `3W`.
-- A line of entries is blank if it has only spaces and tabs. One byte order mark at the top of the
-  file is ignored, and any other is an ordinary character.
+- A line of entries is blank if it has only spaces, no-break spaces and tabs. One byte order mark at
+  the top of the file is ignored, and any other is an ordinary character.
 - A label is printed as it was written, but with � for bytes that aren't UTF-8, and for the control
   characters that could make a terminal redraw other marks: escape, shift out and U+0080 to U+009F.

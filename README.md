@@ -41,13 +41,15 @@ An `-o` that leads to the file being marked, by any path or link, is a wrong com
 nothing is printed or saved. The shell's `>` and `>>` aren't checked, so save the marks with `-o`.
 
 A walk starts at IN's dot, by day. N, E, S and W, in either case, are each one step, and N is up the
-page. A count from 1 to 99, directly before a letter, repeats it, so `3W` is `WWW`. Spaces, tabs and
-commas between moves mean nothing. A very last step S from OUT's dot, through the gap, is allowed and
-isn't counted. Any other step out of the town meets a wall.
+page. A count from 1 to 99, directly before a letter, repeats it, so `3W` is `WWW`. Spaces, tabs,
+commas and full stops between moves mean nothing, so `S. E. 2S.` is read, but `2.S` isn't. A very
+last step S from OUT's dot, through the gap, is allowed and isn't counted. Any other step out of the
+town meets a wall.
 
 Each line of the file is a label, a colon and a walk, as in `Card 1: S E 2S W`. The walk may be
 empty, labels may repeat, and blank lines are skipped. Steps are numbered from 1, with counts
-spelled out. The exit code is 0 whatever the marks.
+spelled out. The exit code is 0 whatever the marks. A no-break space (U+00A0) is like a space
+between moves, around a label and in a blank line, and is kept inside a label.
 
 A line ends with a line feed, a carriage return, or a carriage return and then a line feed. A file
 that begins with a UTF-16 byte order mark, in either order, is read as UTF-16. A broken character,

@@ -3,7 +3,7 @@
 import ./distances { Distances }
 import ./lines { each_line }
 import ./marking { Mark, mark }
-import ./moves { Move, read_moves }
+import ./moves { Move, no_break_space, read_moves }
 import ./puzzle { Puzzle }
 import ./town { Way }
 import ./words { title_line }
@@ -18,7 +18,7 @@ pub fn mark_entries(puzzle: Puzzle, seed: Int, file: [u8]) -> Text {
   var report = title_line(puzzle, seed), line_number = 0, entries = 0, perfect = 0
   each_line(file, line => {
     line_number += 1
-    if line.trim_chars(blanks).is_empty() { return }
+    if trim_blanks(line).is_empty() { return }
     entries += 1
     if read_entry(line) is some(entry) {
       verdict = mark(distances, entry.moves)
@@ -34,10 +34,20 @@ pub fn mark_entries(puzzle: Puzzle, seed: Int, file: [u8]) -> Text {
 
 fn read_entry(line: [u8]) -> Entry? {
   (before, after) = line.cut(':')
-  label = before.trim_chars(blanks)
+  label = trim_blanks(before)
   if label.is_empty() { return none }
   moves = try read_moves(try after)
   Entry { label: printable(label), moves }
+}
+
+// A no-break space is two bytes, and either may be part of another character.
+fn trim_blanks(text: [u8]) -> [u8] {
+  var rest = text.trim_chars(blanks)
+  while (rest.strip_prefix(no_break_space) else rest.strip_suffix(no_break_space)) is some(inner) {
+    rest = inner.trim_chars(blanks)
+  }
+
+  rest
 }
 
 // A label mustn't be able to make a terminal redraw or garble the marks of other entries.

@@ -12,9 +12,9 @@ test "a file with no entries has no marks, but a tally" {
 }
 
 test "a label is all before the first colon, less the blanks around it" {
-  expect report_on("\u{feff} \tZoë,\tNo. 1 \t:3E\r\n\u{a0}:\nAt 9:30: 3E\n\t: 3E\n,") == """
+  expect report_on("\u{feff} \tZoë,\tNo. 1 \t:3E\r\n\u{2003}:\nAt 9:30: 3E\n\t\u{a0}: 3E\n,") == """
     Zoë,\tNo. 1: perfect, 3 steps
-    \u{a0}: ends 3 steps from OUT
+    \u{2003}: ends 3 steps from OUT
     Line 3: can't be read
     Line 4: can't be read
     Line 5: can't be read
@@ -31,6 +31,16 @@ test "a long walk's numbers are written plainly" {
 test "bytes that aren't UTF-8 spoil a walk, but not a label" {
   expect report_on(concat(["Zo", [0xeb], ": 3E\nAl: 3E", [0xff], "\n"]))
     == "Zo\u{fffd}: perfect, 3 steps\nLine 2: can't be read\nPerfect: 1 of 2\n"
+}
+
+test "a no-break space from Latin-1 isn't guessed at" {
+  expect report_on(concat(["Al", [0xa0], ": 3E\nBo: 3E", [0xa0], "\n", [0xa0]])) == """
+    Al\u{fffd}: perfect, 3 steps
+    Line 2: can't be read
+    Line 3: can't be read
+    Perfect: 1 of 3
+
+    """
 }
 
 test "a label can't send the terminal back to the line above" {

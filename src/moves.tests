@@ -6,8 +6,9 @@ test "two or more like steps in a row get a count" {
 
 fn tidied(walk: [u8]) -> Text? { read_moves(walk).map(moves => write_moves(moves)) }
 
-test "case, spaces, tabs and commas mean nothing" {
-  expect tidied(each("N 3W S 12E", "n3ws12e", ",, N,\t3w , 1S012E\t,")) == "N 3W S 12E"
+test "case, spaces, tabs, commas and full stops mean nothing" {
+  expect tidied(each("N 3W S 12E", "n3ws12e", ",, N,\t3w , 1S012E\t,", ".N.3W\u{a0}S. 12E."))
+    == "N 3W S 12E"
   expect tidied(each("", " ,\t")) == ""
 }
 
@@ -20,7 +21,7 @@ test "a count is from 1 to 99, directly before its letter" {
 test "any other byte is a stray" {
   for number in 0..256 {
     byte = u8(number)
-    expect (read_moves(['N', byte, 'S']) is not none) == "NESWnesw123456789 \t,".bytes.has(byte)
+    expect (read_moves(['N', byte, 'S']) is not none) == "NESWnesw123456789 \t,.".bytes.has(byte)
   }
 }
 

@@ -92,6 +92,7 @@ def check_huge_entries():
         b"Counting: " + b"9" * 10_000_000 + b"S",
         b"Noise: " + random.Random(1).randbytes(10_000_000).translate(None, b"\r\n"),
         b"Key:" + key,
+        ("\xa0 " * 2_000_000).join(["", "Spacing", ":", ""]).encode() + key,
     ]
     assert marked(85, "small", lines)[0] == [
         "No. 85 (7 × 7): 52 steps",
@@ -100,7 +101,8 @@ def check_huge_entries():
         "Line 3: can't be read",
         "Line 4: can't be read",
         "Key: perfect, 52 steps",
-        "Perfect: 1 of 5",
+        "Spacing: perfect, 52 steps",
+        "Perfect: 2 of 6",
     ]
 
 
