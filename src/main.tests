@@ -349,6 +349,24 @@ test "the marks say which town they're for, even if there are none" with scenari
   })
 }
 
+const warning = "alleys: No. 85 (7 × 7, open 1,7,S) is still 52 steps, so the old key is perfect\n"
+
+test "I'm told if last week's key can win, and still get the marks" with scenarios {
+  set_time_limit(120s)
+  marks = """
+    No. 85 (7 × 7, open 1,7,S): 52 steps
+    This week: blocked at step 45 by a moon gate
+    Last week: perfect, 52 steps
+    Perfect: 1 of 2
+
+    """
+  with_tool(() => {
+    write_file("post.txt", two_weeks)
+    expect run_command("85 -s small --open 1,7,S --mark post.txt")
+      == CommandResult { stdout: marks, stderr: warning }
+  })
+}
+
 test "every output names its town and its target" with scenarios {
   set_time_limit(120s)
   (opening, name, target) = each(
