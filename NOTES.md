@@ -26,6 +26,7 @@
 12. Marking never changes the file of entries, and never silently skips a file that I named.
 13. Every output says which town it's for, and its fewest steps.
 14. The same entries get the same marks, in UTF-8 or UTF-16, and with any of the three line endings.
+15. With `--open`, I'm warned exactly when the old key would be a perfect entry.
 
 ## Other rules
 - A tower stands on a square, and its bell rings at every step onto it. The walker may turn back
@@ -43,6 +44,7 @@
 - With `--open`, if the first shortest walk that's found won't do as the key, one that ties with it
   is used.
 - A gate that `--open` refuses is refused for every output, so no puzzle is printed without a key.
+- A gate that's refused gets no warning about the old key.
 - The numbers in `--open` may have zeros in front, but no signs or spaces.
 - A flag, such as `--key`, may be given twice, since nothing is lost by it.
 - The contest's compass and note go below the rules, and are the same for every town.

@@ -84,6 +84,11 @@ That alley is then open at both hours, and the rest of the map stays as it is. T
 the words and the marks are all those of the new town. The fewest steps may stay the same or fall,
 even below the number of squares.
 
+If they stay the same, a reader can copy out last week's key and win. The output is still printed or
+saved, with exit code 0, but there's a warning on standard error:
+
+    alleys: No. 85 (7 × 7, open 1,7,S) is still 52 steps, so the old key is perfect
+
 A malformed value, a square outside the town, or a side with no gate is a wrong command line.
 
 **Not every gate can go.** A gate is refused, with the reason and exit code 1, if without it:
@@ -127,6 +132,7 @@ Taking out a gate:
 
 - `--open` never takes out a wall. It opens the gate's alley and changes nothing else in the maze, so
   every walk that crossed the town still does.
+- The old key is a shortest walk of the new town exactly when the fewest steps stay the same.
 - When a gate is refused for spoiling the puzzle, the reason is true of the town without it.
 
 The proofs don't cover what's read or printed. These parts are only tested:
@@ -138,6 +144,7 @@ The proofs don't cover what's read or printed. These parts are only tested:
   stretch.
 - Counting the perfect walks, for the last line of `--words`.
 - Which gate, if any, a name such as `6,3,S` means, and that each output uses the opened town.
+- Printing the warning about the old key. test/old_key.py tries each gate of three towns.
 - That a seed yields a puzzle at all.
 
 ## What's checked on every run

@@ -1,12 +1,13 @@
 // alleys SEED [--size SIZE] [--open GATE] [--key | --contest | --words | --mark FILE] [-o FILE]
 import cli
 import io
+import system { unquoted_line }
 import ./designer { design }
 import ./entries { mark_entries }
 import ./gates { find_gate }
 import ./layout { TownSize }
 import ./opening { take_out }
-import ./sheet { contest_sheet, key_sheet, puzzle_sheet }
+import ./sheet { contest_sheet, key_sheet, label, puzzle_sheet }
 import ./words { key_in_words }
 
 // Draws a maze whose gates open by day or by night, as SVG.
@@ -58,8 +59,14 @@ fn main() -> u8 {
       return cli.report(cli.invalid("alleys", "--open {quoted_line(name)}: {e.message}"))
     }
 
+    old_steps = puzzle.step_count()
     puzzle = take_out(puzzle.town, gate, options.size) catch e {
       return io.report(1, "alleys: --open {name}: {e.reason(options.size)}, so try another gate")
+    }
+
+    if puzzle.step_count() == old_steps {
+      town = unquoted_line(label(puzzle, options.seed))
+      Log.line("alleys: {town} is still {old_steps} steps, so the old key is perfect")
     }
   }
 

@@ -276,12 +276,14 @@ test "marks can be saved over a copy of the entries" with scenarios {
   })
 }
 
+const warning = "alleys: No. 85 (7 × 7, open 1,7,S) is still 52 steps, so the old key is perfect\n"
+
 test "with a gate out, the words are the new town's" with scenarios {
   set_time_limit(120s)
-  (gate, heading, fourth, fifth) = each(
-    ("6,3,S", "open 6,3,S): 48", "N W 2S W 2S 2E 2N E", "W 2S 3E"),
-    ("6,2,w", "open 6,1,E): 50", "N W 2S W S 2E N E", "3W 2S 5E"),
-    ("2,7,N", "open 1,7,S): 52", "N W 2S W 2S 2E 2N E", "3W 2S 5E"),
+  (gate, heading, fourth, fifth, stderr) = each(
+    ("6,3,S", "open 6,3,S): 48", "N W 2S W 2S 2E 2N E", "W 2S 3E", ""),
+    ("6,2,w", "open 6,1,E): 50", "N W 2S W S 2E N E", "3W 2S 5E", ""),
+    ("2,7,N", "open 1,7,S): 52", "N W 2S W 2S 2E 2N E", "3W 2S 5E", warning),
   )
   words = """
     No. 85 (7 × 7, {heading} steps
@@ -294,7 +296,8 @@ test "with a gate out, the words are the new town's" with scenarios {
 
     """
   with_tool(() => {
-    expect run_command("85 -s small --open {gate} --words") == CommandResult { stdout: words }
+    expect run_command("85 -s small --open {gate} --words")
+      == CommandResult { stdout: words, stderr }
   })
 }
 
@@ -348,8 +351,6 @@ test "the marks say which town they're for, even if there are none" with scenari
       == CommandResult { stdout: "No. 85 (7 × 7, open 6,3,S): 48 steps\nPerfect: 0 of 0\n" }
   })
 }
-
-const warning = "alleys: No. 85 (7 × 7, open 1,7,S) is still 52 steps, so the old key is perfect\n"
 
 test "I'm told if last week's key can win, and still get the marks" with scenarios {
   set_time_limit(120s)

@@ -61,6 +61,13 @@ pub fn take_out(town: Town, gate: Gate, size: TownSize) -> Puzzle {
   puzzle.with_key(tie else fail Refusal.has_no_key)
 }
 
+// The old key is a perfect answer to the new puzzle exactly when the fewest steps stay the same.
+pub proof fn same_target_means_old_key_wins(first: Puzzle, gate: Gate, size: TownSize) {
+  claim if take_out(first.town, gate, size) returns second {
+    is_shortest_crossing(second.town, first.key) == (second.step_count() == first.step_count())
+  }
+}
+
 spec fn will_do_as_key(walk: [Stop], size: TownSize) -> Bool {
   times_doubled_back(walk, walk.size - 1) >= size.double_backs and never_overlaps(walk)
 }
