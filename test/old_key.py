@@ -42,6 +42,6 @@ def check(*town):
     assert outcomes == {True, False}, "this town doesn't try both outcomes"
 
 
-check("85", "--size", "small")
+check("9", "--size", "small")
 check("4", "--size", "small")
-check("1", "--size", "medium")
+check("4", "--size", "medium")
