@@ -1,9 +1,9 @@
 # Notes
 
 ## Open questions about the spec
-- Should `--open` print a town that breaks rule 3, 4 or 5 below? Its ticket lets the fewest steps
-  fall, but doesn't lift those rules, so such a gate is refused. That's about 58% of a small town's
-  gates, 44% of a medium one's and 37% of a large one's, nearly all for rule 4.
+- Should marking also refuse to print into the entries, as with `--mark post.txt >> post.txt`? Rule
+  12 is kept for `-o`, but the shell's `>>` still adds the marks to that file. Its `>` empties the
+  file before the program starts, which nothing here can prevent.
 
 ## Rules that must always hold
 1. The key never goes through a wall, or passes a gate at the wrong hour.
@@ -43,8 +43,8 @@
 - `--out` replaces a file that's already there, unless it's the one being marked.
 - With `--open`, if the first shortest walk that's found won't do as the key, one that ties with it
   is used.
-- A gate that `--open` refuses is refused for every output, so no puzzle is printed without a key.
-- A gate that's refused gets no warning about the old key.
+- `--open` refuses a gate that breaks rule 3, 4 or 5. It does so for every output, so no puzzle is
+  printed without a key, and gives no warning about the old key.
 - The numbers in `--open` may have zeros in front, but no signs or spaces.
 - A flag, such as `--key`, may be given twice, since nothing is lost by it.
 - The contest's compass and note go below the rules, and are the same for every town.

@@ -179,7 +179,7 @@ puzzle is returned that fails them.
   with generated files.
 - No entry stops the marking or changes another's mark. That's tried with random bytes, and with
   entries of 10 MB. The file and all its marks have to fit in memory, with about twice its longest
-  entry to spare.
+  entry to spare. A file in UTF-16 needs about three times its size.
 - The words fit on the page, for seeds of every length, with and without `--open`. The reader's
   machine picks the font, so test/read_words.py measures them in a wide one, DejaVu Serif. A still
   wider font may not fit.
