@@ -437,6 +437,7 @@ test "an option that's given twice is named, and nothing is saved" with scenario
     ("--open", "-s small --open=6,3,S --open 6,3,S"),
     ("--size", "-s small --size large -o old.svg"),
     ("--size", "-s medium -smedium"),
+    ("--size", "-s small --size small"),
     ("--out", "--out old.svg -o new.svg"),
     ("--out", "-o old.svg -ko old.svg"),
   )
@@ -446,5 +447,87 @@ test "an option that's given twice is named, and nothing is saved" with scenario
     expect read_file("old.svg") == "an earlier picture" and read_file("new.svg") is none
     expect result.exit_code == 2 and result.stdout == ""
     expect result.stderr.contains("{option} was given twice")
+  })
+}
+
+test "the key is given in words for a negative seed, and if that's asked for twice" with scenarios {
+  set_time_limit(120s)
+  negative = """
+    No. -3 (7 × 7): 55 steps
+    1. By day: 3E 2S 2W S
+    2. By night: N 2E 2N 3W S W S W 2S E N E S
+    3. By day: 3N W S W S W S 2E S W
+    4. By night: E S 4E N W
+    5. By day: E S 6W
+    Perfect walks: 8
+
+    """
+  large = """
+    No. 4 (12 × 12): 163 steps
+    1. By day: 4E S 2W S
+    2. By night: N E 2S W S W S W N
+    3. By day: S E N E 3S W S W N W N
+    4. By night: S E S 2E 3S 3E N 2W 2N
+    5. By day: S 2W 2S 4E N W 2N 3E N
+    6. By night: S 3W N W N E 2N 2E S W 2S E N E 3N 3W N E N E N W
+    7. By day: E 2S E S 7W N W S W S W 2N E N E N 2W S W N
+    8. By night: S E N 2E S 2E S W S W N W 2S E S 2W N W N
+    9. By day: 4S E 2S W S 3E S E
+    10. By night: 2W
+    Perfect walks: 80
+
+    """
+  (arguments, words) =
+    each(("-3 -s small --words", negative), ("4 --size large --words --words", large))
+  with_tool(() => {
+    expect run_command(arguments) == CommandResult { stdout: words }
+  })
+}
+
+test "a gate's numbers may have zeros in front" with scenarios {
+  set_time_limit(120s)
+  words = """
+    No. 5 (7 × 7, open 4,7,S): 40 steps
+    1. By day: 2S E
+    2. By night: 3W S E S
+    3. By day: N W 2N E N W
+    4. By night: E S E N E S E S 2E 2N 2W
+    5. By day: 2E 6S 2W
+    Perfect walks: 1
+
+    """
+  with_tool(() => {
+    expect run_command("5 -s small --open 05,007,n --words") == CommandResult { stdout: words }
+  })
+}
+
+test "odd counts, odd labels and a long walk get their own marks" with scenarios {
+  set_time_limit(120s)
+  key = "S E 2S W N W E S E 2N W N 4W S W N S E N 2E 2S W S N W 2S W 2S 2E 2N E 3W 2S 5E"
+  entries = """
+    \u{feff}Zeros: {key.replace("3W 2S 5E", "03W 2S 005E")}
+    Nought: 00S
+    \u{1b}[AAl: {key} S
+    \u{feff}Bo: S
+    Mon 10:30 Ann: {key}
+    From: Wes
+    Pacing: {"SN".repeat(600)} {key}
+
+    """
+  marks = """
+    No. 85 (7 × 7): 52 steps
+    Zeros: perfect, 52 steps
+    Line 2: can't be read
+    \u{fffd}[AAl: perfect, 52 steps
+    \u{feff}Bo: ends 51 steps from OUT
+    Line 5: can't be read
+    From: blocked at step 1 by a moon gate
+    Pacing: 1252 steps, 1200 too many, astray at step 2
+    Perfect: 2 of 7
+
+    """
+  with_tool(() => {
+    write_file("odd.txt", entries)
+    expect run_command("85 -s small --mark odd.txt") == CommandResult { stdout: marks }
   })
 }
