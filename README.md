@@ -197,7 +197,8 @@ puzzle is returned that fails them.
 |-|-|
 | town, walking | The map, and the rules of walking it |
 | solver, puzzle | The search over place and hour, and the towns that it accepts |
-| layout, route, ties, designer | Laying out alleys, measuring a walk and those that tie with it, and moving gates |
+| route, ties, quality | Measuring a walk and those that tie with it, and what makes a puzzle good |
+| layout, designer | Laying out alleys, and moving gates until the puzzle is good |
 | gates, opening | `--open`: a gate's name, and the puzzle without that gate |
 | moves, distances, marking, entries, words | The contest: a written walk, the way out from each stop, the marks, and the key in words |
 | lines | The lines of a file of entries, in any of its encodings |

@@ -3,11 +3,10 @@
 import random { Rng }
 import ./layout { TownSize, clear_of_towers, lay_out }
 import ./puzzle { Puzzle }
-import ./route { Route, never_overlaps, times_doubled_back }
+import ./quality { find_easy_answer, is_good }
+import ./route { Route }
 import ./solver { shortest_crossing }
-import ./ties { find_crossing }
 import ./town { Place, Town }
-import ./walking { Stop, is_crossing }
 
 // Over a quarter of all layouts make a good puzzle, in every size. At that rate, not one of the
 // 2^64 seeds is likely to fail this many times, so that would mean a bug.
@@ -18,31 +17,12 @@ const moves_per_site = 200
 // end. The allowance shrinks to nothing. It's all in whole numbers, so every machine agrees.
 const first_allowance = 10
 
-// Every walk that ties with the key has to double back this often, whatever the town's size.
-pub const min_double_backs = 3
-
 const no_crossing_score = -1_000_000
 
 pub type NoPuzzleFound {}
 
 pub fn design(seed: Int, size: TownSize) -> Puzzle {
-  claim if succeeds { is_good_enough(result, size) }
-
-  // Whatever the table of sizes says, "several times" is at least three.
-  claim if succeeds {
-    times_doubled_back(result.key, result.key.size - 1) >= max(3, size.double_backs)
-  }
-
-  // However a reader crosses the town in the fewest steps, they double back at least three times.
-  claim if succeeds {
-    every walk: [Stop] {
-      if is_crossing(result.town, walk) and walk.size <= result.key.size {
-        times_doubled_back(walk, walk.size - 1) >= 3
-      }
-    }
-  }
-
-  claim if succeeds { never_overlaps(result.key) }
+  claim if succeeds { is_good(result, size) }
 
   // The key has more steps than the town has squares.
   claim if succeeds { result.key.size - 1 > result.town.side * result.town.side }
@@ -58,9 +38,9 @@ pub fn design(seed: Int, size: TownSize) -> Puzzle {
 }
 
 fn is_good_enough(puzzle: Puzzle, size: TownSize) -> Bool {
-  Route.of(puzzle.key).will_do_as_key(size.double_backs)
+  Route.of(puzzle.key).will_do_as_key(size.key_double_backs)
     and puzzle.step_count() > puzzle.town.side * puzzle.town.side
-    and find_crossing(puzzle.town, puzzle.step_count(), :easy(min_double_backs)) is none
+    and find_easy_answer(puzzle) is none
 }
 
 // Scatters the gates, moves them one or two at a time, and returns the best town that it met.

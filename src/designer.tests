@@ -7,7 +7,7 @@ import ./walking { Stop, first_stop, next_stops }
 fn check_design(seed: Int, size: TownSize) {
   puzzle = design(seed, size)
   town = puzzle.town
-  expect returns_after_bells(town, puzzle.key) >= max(3, size.double_backs)
+  expect returns_after_bells(town, puzzle.key) >= max(3, size.key_double_backs)
   expect fewest_returns(town) is some(returns) and returns >= 3
   expect puzzle.step_count() > town.places().size
   for gate in [Way.sun_gate, Way.moon_gate] {

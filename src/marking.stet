@@ -2,7 +2,9 @@
 import ./distances { Distances, is_distance }
 import ./moves { Heading, Move, spelled_out }
 import ./town { Place, Town, Way, max_side }
-import ./walking { Stop, first_stop, is_crossing, is_finish, is_step, is_walk, step }
+import ./walking {
+  Stop, first_stop, is_crossing, is_finish, is_shortest_crossing, is_step, is_walk, step,
+}
 
 // Steps are numbered from 1. No town that the designer makes is known to strand a walker.
 pub type Mark =
@@ -132,12 +134,6 @@ pub spec fn is_all_of(town: Town, entry: [Heading], walk: [Stop]) -> Bool {
 
 spec fn is_gap(town: Town, from: Place, heading: Heading) -> Bool {
   from == town.exit and from.row == town.side - 1 and heading == :south
-}
-
-pub spec fn is_shortest_crossing(town: Town, walk: [Stop]) -> Bool {
-  is_crossing(town, walk) and every other: [Stop] {
-    if is_crossing(town, other) { other.size >= walk.size }
-  }
 }
 
 spec fn can_finish_in(town: Town, from: Stop, max_steps: Int) -> Bool {

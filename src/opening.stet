@@ -1,45 +1,31 @@
 // Makes a second puzzle from a town, by taking out one gate. Its walk may be short, but it's held
-// to the designer's other rules, so a gate that would spoil the puzzle is refused.
-import ./designer { min_double_backs }
+// to the rules in quality.stet, so a gate that would spoil the puzzle is refused.
 import ./gates { Gate }
 import ./layout { TownSize }
-import ./marking { is_shortest_crossing }
 import ./puzzle { Puzzle }
-import ./route { Route, never_overlaps, times_doubled_back }
+import ./quality { find_easy_answer, has_easy_answer, is_good, tie_double_backs }
+import ./route { Route, will_do_as_key }
 import ./ties { find_crossing }
 import ./town { Place, Town }
-import ./walking { Stop, is_crossing, rings_a_bell }
+import ./walking { Stop, is_crossing, is_shortest_crossing, rings_a_bell }
 
 pub type Refusal = needs_no_bell | has_easy_answer | has_no_key
 
 pub fn take_out(town: Town, gate: Gate, size: TownSize) -> Puzzle {
   spec opened = without(town, gate)
   claim if succeeds { result.town == opened and result.taken_out == gate }
-
-  // The key doubles back as often as the town's size asks, and can be drawn.
-  claim if succeeds { will_do_as_key(result.key, size) }
-
-  // However a reader crosses the town in the fewest steps, they double back at least three times.
-  claim if succeeds {
-    every walk: [Stop] {
-      if is_shortest_crossing(opened, walk) { times_doubled_back(walk, walk.size - 1) >= 3 }
-    }
-  }
+  claim if succeeds { is_good(result, size) }
 
   // A gate is refused only for a reason that's true of the town without it.
   claim if fails Refusal.needs_no_bell {
     any walk: [Stop] { is_crossing(opened, walk) and not rings_a_bell(opened, walk) }
   }
 
-  claim if fails Refusal.has_easy_answer {
-    any walk: [Stop] {
-      is_shortest_crossing(opened, walk) and times_doubled_back(walk, walk.size - 1) < 3
-    }
-  }
+  claim if fails Refusal.has_easy_answer { has_easy_answer(opened) }
 
   claim if fails Refusal.has_no_key {
     every walk: [Stop] {
-      if is_shortest_crossing(opened, walk) { not will_do_as_key(walk, size) }
+      if is_shortest_crossing(opened, walk) { not will_do_as_key(walk, size.key_double_backs) }
     }
   }
 
@@ -50,14 +36,11 @@ pub fn take_out(town: Town, gate: Gate, size: TownSize) -> Puzzle {
     }
   }
 
-  if find_crossing(puzzle.town, puzzle.step_count(), :easy(min_double_backs)) is not none {
-    fail Refusal.has_easy_answer
-  }
-
-  if Route.of(puzzle.key).will_do_as_key(size.double_backs) { return puzzle }
+  if find_easy_answer(puzzle) is not none { fail Refusal.has_easy_answer }
+  if Route.of(puzzle.key).will_do_as_key(size.key_double_backs) { return puzzle }
 
   // The solver's walk won't do, but one that ties with it may.
-  tie = find_crossing(puzzle.town, puzzle.step_count(), :key(size.double_backs))
+  tie = find_crossing(puzzle.town, puzzle.step_count(), :key(size.key_double_backs))
   puzzle.with_key(tie else fail Refusal.has_no_key)
 }
 
@@ -66,10 +49,6 @@ pub proof fn same_target_means_old_key_wins(first: Puzzle, gate: Gate, size: Tow
   claim if take_out(first.town, gate, size) returns second {
     is_shortest_crossing(second.town, first.key) == (second.step_count() == first.step_count())
   }
-}
-
-spec fn will_do_as_key(walk: [Stop], size: TownSize) -> Bool {
-  times_doubled_back(walk, walk.size - 1) >= size.double_backs and never_overlaps(walk)
 }
 
 fn without(town: Town, gate: Gate) -> Town {
@@ -95,8 +74,8 @@ fn without(town: Town, gate: Gate) -> Town {
 pub fn Refusal.reason(self, size: TownSize) -> LogLine {
   match self {
     :needs_no_bell => "the town could be crossed without ringing a bell"
-    :has_easy_answer => "a shortest walk would double back fewer than {min_double_backs} times"
+    :has_easy_answer => "a shortest walk would double back fewer than {tie_double_backs} times"
     :has_no_key =>
-      "the key would double back fewer than {size.double_backs} times, or hide its own line"
+      "the key would double back fewer than {size.key_double_backs} times, or hide its own line"
   }
 }

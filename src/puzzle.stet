@@ -2,7 +2,7 @@
 import ./gates { Gate }
 import ./solver { shortest_crossing }
 import ./town { Town }
-import ./walking { Stop, is_crossing, is_walk, rings_a_bell }
+import ./walking { Stop, is_crossing, is_shortest_crossing, is_walk, rings_a_bell }
 
 pub type Puzzle {
   pub readonly town: Town,
@@ -10,10 +10,7 @@ pub type Puzzle {
   pub readonly taken_out: Gate?,  // The seed's town had this gate, so the headings name it.
 }
   // The key follows the rules from the entrance to the exit, and no shorter walk does.
-  claim is_crossing(@town, @key)
-  claim every other: [Stop] {
-    if is_crossing(@town, other) { other.size >= @key.size }
-  }
+  claim is_shortest_crossing(@town, @key)
 
   // Nobody gets across without ringing a bell.
   claim every other: [Stop] {
@@ -41,17 +38,14 @@ pub fn Puzzle.of(town: Town, taken_out: Gate? = none) -> Puzzle {
 
 // Swaps the key for a walk that ties with it.
 pub fn Puzzle.with_key(self, take key: List<Stop>) -> Puzzle {
-  proved require is_crossing(@town, key) and key.size == @key.size
+  proved require is_shortest_crossing(@town, key)
 
   Puzzle { town: @town, key, taken_out: @taken_out }
 }
 
 pub fn Puzzle.step_count(self) -> Int {
   // The count can be reached, and can't be beaten. A walk has one more stop than it has steps.
-  claim is_crossing(@town, @key[..result + 1])
-  claim every other: [Stop] {
-    if is_crossing(@town, other) { other.size - 1 >= result }
-  }
+  claim is_shortest_crossing(@town, @key[..result + 1])
 
   @key.size - 1
 }

@@ -85,8 +85,8 @@ pub fn Route.overlaps(self) -> Int {
   @stretches.sum(stretch => stretch.steps.count(step => step.tracks == :from_same_hour))
 }
 
-pub fn Route.will_do_as_key(self, min_double_backs: Int) -> Bool {
-  @double_backs() >= min_double_backs and @overlaps() == 0
+pub fn Route.will_do_as_key(self, key_double_backs: Int) -> Bool {
+  @double_backs() >= key_double_backs and @overlaps() == 0
 }
 
 pub fn Stretch.retraced_steps(self) -> Int { @steps.count(step => step.tracks != :fresh) }
@@ -132,6 +132,11 @@ pub spec fn never_overlaps(stops: [Stop]) -> Bool {
   every i in 0..stops.size - 1, j in 0..i {
     if share_an_alley(stops, i, j) { stops[i].hour != stops[j].hour }
   }
+}
+
+// The walk doubles back at least this often, and can be drawn without hiding its own line.
+pub spec fn will_do_as_key(stops: [Stop], key_double_backs: Int) -> Bool {
+  times_doubled_back(stops, stops.size - 1) >= key_double_backs and never_overlaps(stops)
 }
 
 spec fn retraces(stops: [Stop], i: Int) -> Bool {

@@ -1,6 +1,6 @@
 // Searches all the crossings of one length, such as those that tie with a key, for one that doubles
 // back too seldom, or for one that would do as the key.
-import ./route { Route, begins_with, double_backs_stay_counted, never_overlaps, times_doubled_back }
+import ./route { Route, begins_with, double_backs_stay_counted, times_doubled_back, will_do_as_key }
 import ./town { Town }
 import ./walking {
   Stop, at_either_hour, every_stop, first_stop, is_crossing, is_step, is_walk, next_stops,
@@ -14,7 +14,7 @@ pub type Wanted =
 pub spec fn is_wanted_crossing(town: Town, steps: Int, wanted: Wanted, walk: [Stop]) -> Bool {
   is_crossing(town, walk) and walk.size == steps + 1 and match wanted {
     :easy(enough) => times_doubled_back(walk, steps) < enough
-    :key(enough) => times_doubled_back(walk, steps) >= enough and never_overlaps(walk)
+    :key(enough) => will_do_as_key(walk, enough)
   }
 }
 

@@ -32,6 +32,13 @@ pub spec fn is_crossing(town: Town, stops: [Stop]) -> Bool {
   is_walk(town, stops) and stops[stops.size - 1].place == town.exit
 }
 
+// Several crossings may tie for the shortest.
+pub spec fn is_shortest_crossing(town: Town, walk: [Stop]) -> Bool {
+  is_crossing(town, walk) and every other: [Stop] {
+    if is_crossing(town, other) { other.size >= walk.size }
+  }
+}
+
 // A finish leads from any stop to the exit, at either hour.
 pub spec fn is_finish(town: Town, start: Stop, stops: [Stop]) -> Bool {
   is_walk_from(town, start, stops) and stops[stops.size - 1].place == town.exit
