@@ -30,7 +30,7 @@ pub fn design(seed: Int, size: TownSize) -> Puzzle {
   var rng = random.new(seed)
   for _ in 0..max_layouts {
     town = arrange_gates(lay_out(size, edit rng), size, edit rng)
-    puzzle = Puzzle.of(town) catch _ { continue }
+    puzzle = Puzzle.of(town, seed) catch _ { continue }
     if is_good_enough(puzzle, size) { return puzzle }
   }
 

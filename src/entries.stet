@@ -6,16 +6,15 @@ import ./marking { Mark, mark }
 import ./moves { Move, no_break_space, read_moves }
 import ./puzzle { Puzzle }
 import ./town { Way }
-import ./words { title_line }
 
 const blanks = ascii_set(" \t")
 
 data Entry { label: Text, moves: List<Move> }
 
 // Returns a line that names the town, a line for each entry, and then the tally.
-pub fn mark_entries(puzzle: Puzzle, seed: Int, file: [u8]) -> Text {
+pub fn mark_entries(puzzle: Puzzle, file: [u8]) -> Text {
   distances = Distances.of(puzzle.town)
-  var report = title_line(puzzle, seed), line_number = 0, entries = 0, perfect = 0
+  var report = puzzle.title_line(), line_number = 0, entries = 0, perfect = 0
   each_line(file, line => {
     line_number += 1
     if trim_blanks(line).is_empty() { return }

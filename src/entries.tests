@@ -3,7 +3,7 @@ import ./sketches { sketch }
 
 // Checks the first line, and returns the rest.
 fn report_on(file: [u8]) -> Text {
-  report = mark_entries(Puzzle.of(sketch("A-B-.mZ")), 9, file)
+  report = mark_entries(Puzzle.of(sketch("A-B-.mZ"), seed: 9), file)
   report.strip_prefix("No. 9 (4 × 4): 3 steps\n") else panic("the marks don't name their town")
 }
 

@@ -7,7 +7,7 @@ import ./entries { mark_entries }
 import ./gates { find_gate }
 import ./layout { TownSize }
 import ./opening { take_out }
-import ./sheet { contest_sheet, key_sheet, label, puzzle_sheet }
+import ./sheet { contest_sheet, key_sheet, puzzle_sheet }
 import ./words { key_in_words }
 
 // Draws a maze whose gates open by day or by night, as SVG.
@@ -60,27 +60,27 @@ fn main() -> u8 {
     }
 
     old_steps = puzzle.step_count()
-    puzzle = take_out(puzzle.town, gate, options.size) catch e {
+    puzzle = take_out(puzzle, gate, options.size) catch e {
       return io.report(1, "alleys: --open {name}: {e.reason(options.size)}, so try another gate")
     }
 
     if puzzle.step_count() == old_steps {
-      town = unquoted_line(label(puzzle, options.seed))
+      town = unquoted_line(puzzle.name())
       Log.line("alleys: {town} is still {old_steps} steps, so the old key is perfect")
     }
   }
 
   output = if options.key {
-    key_sheet(puzzle, options.seed)
+    key_sheet(puzzle)
   } else if options.contest {
-    contest_sheet(puzzle, options.seed)
+    contest_sheet(puzzle)
   } else if options.words {
-    key_in_words(puzzle, options.seed)
+    key_in_words(puzzle)
   } else if options.mark is some(file) {
     entries = io.read(file.path()) catch e { return io.report(3, "alleys: {e}") }
-    mark_entries(puzzle, options.seed, entries)
+    mark_entries(puzzle, entries)
   } else {
-    puzzle_sheet(puzzle, options.seed)
+    puzzle_sheet(puzzle)
   }
 
   io.save_or_print(options.out?.path(), add => add(output)) catch e {

@@ -7,7 +7,7 @@ fn with_tool(scene: fn()) {
 
 test "the puzzle is printed, or saved in place of an earlier file" with scenarios {
   set_time_limit(120s)
-  picture = puzzle_sheet(design(7, :small), 7)
+  picture = puzzle_sheet(design(7, :small))
   with_tool(() => {
     expect run_command("7 --size small") == CommandResult { stdout: picture }
     expect run_command("7 -s small -o old.svg") == CommandResult {}

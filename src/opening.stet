@@ -1,5 +1,5 @@
-// Makes a second puzzle from a town, by taking out one gate. Its walk may be short, but it's held
-// to the rules in quality.stet, so a gate that would spoil the puzzle is refused.
+// Makes a second puzzle from the first, by taking out one gate. Its walk may be short, but it's
+// held to the rules in quality.stet, so a gate that would spoil the puzzle is refused.
 import ./gates { Gate }
 import ./layout { TownSize }
 import ./puzzle { Puzzle }
@@ -11,9 +11,12 @@ import ./walking { Stop, is_crossing, is_shortest_crossing, rings_a_bell }
 
 pub type Refusal = needs_no_bell | has_easy_answer | has_no_key
 
-pub fn take_out(town: Town, gate: Gate, size: TownSize) -> Puzzle {
-  spec opened = without(town, gate)
-  claim if succeeds { result.town == opened and result.taken_out == gate }
+pub fn take_out(first: Puzzle, gate: Gate, size: TownSize) -> Puzzle {
+  spec opened = without(first.town, gate)
+  claim if succeeds {
+    result.town == opened and result.seed == first.seed and result.taken_out == gate
+  }
+
   claim if succeeds { is_good(result, size) }
 
   // A gate is refused only for a reason that's true of the town without it.
@@ -29,7 +32,7 @@ pub fn take_out(town: Town, gate: Gate, size: TownSize) -> Puzzle {
     }
   }
 
-  puzzle = Puzzle.of(without(town, gate), gate) catch e {
+  puzzle = Puzzle.of(without(first.town, gate), first.seed, gate) catch e {
     match e {
       :needs_no_bell => fail Refusal.needs_no_bell
       :cannot_be_crossed => panic("the first puzzle's key still crosses the town")
@@ -46,7 +49,7 @@ pub fn take_out(town: Town, gate: Gate, size: TownSize) -> Puzzle {
 
 // The old key is a perfect answer to the new puzzle exactly when the fewest steps stay the same.
 pub proof fn same_target_means_old_key_wins(first: Puzzle, gate: Gate, size: TownSize) {
-  claim if take_out(first.town, gate, size) returns second {
+  claim if take_out(first, gate, size) returns second {
     is_shortest_crossing(second.town, first.key) == (second.step_count() == first.step_count())
   }
 }

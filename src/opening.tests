@@ -6,11 +6,11 @@ import ./solver { shortest_crossing }
 test "each gate of a town is taken out, unless a slow model finds that it spoils the puzzle" {
   set_time_limit(120s)
   (seed, size) = each((2, TownSize.small), (97, TownSize.small), (2, TownSize.medium))
-  first = design(seed, size).town
-  for (from, to) in first.borders() {
-    if first.way(from, to) is :wall | :open { continue }
+  first = design(seed, size)
+  for (from, to) in first.town.borders() {
+    if first.town.way(from, to) is :wall | :open { continue }
     gate = Gate { from, to }
-    var town = copy first
+    var town = copy first.town
     town.set_way(from, to, :open)
     answers = perfect_answers(town)
     keys = answers.filter(walk => {
@@ -31,8 +31,8 @@ test "each gate of a town is taken out, unless a slow model finds that it spoils
 }
 
 fn opened(seed: Int, size: TownSize, name: Str) -> Puzzle {
-  town = design(seed, size).town
-  take_out(town, find_gate(town, name), size)
+  first = design(seed, size)
+  take_out(first, find_gate(first.town, name), size)
 }
 
 test "the walk may have fewer steps than the town has squares" {
@@ -43,12 +43,13 @@ test "the walk may have fewer steps than the town has squares" {
 test "a tie is the key if the solver's walk doubles back too seldom" {
   set_time_limit(120s)
   puzzle = opened(2, :medium, "1,3,S")
-  expect returns_after_bells(puzzle.town, Puzzle.of(puzzle.town).key) == 3
+  expect returns_after_bells(puzzle.town, Puzzle.of(puzzle.town, puzzle.seed).key) == 3
   expect returns_after_bells(puzzle.town, puzzle.key) == 4
 }
 
 test "a tie is the key if the solver's walk would hide its own line" {
   set_time_limit(120s)
   puzzle = opened(289, :small, "2,1,S")
-  expect repeats_an_alley(Puzzle.of(puzzle.town).key) and not repeats_an_alley(puzzle.key)
+  expect repeats_an_alley(Puzzle.of(puzzle.town, puzzle.seed).key)
+    and not repeats_an_alley(puzzle.key)
 }

@@ -1,4 +1,4 @@
-// A town that's fit to print, with its key. Only a Puzzle can be drawn.
+// A town that's fit to print, with its key and its name. Only a Puzzle can be drawn.
 import ./gates { Gate }
 import ./solver { shortest_crossing }
 import ./town { Town }
@@ -7,7 +7,8 @@ import ./walking { Stop, is_crossing, is_shortest_crossing, is_walk, rings_a_bel
 pub type Puzzle {
   pub readonly town: Town,
   pub readonly key: List<Stop>,
-  pub readonly taken_out: Gate?,  // The seed's town had this gate, so the headings name it.
+  pub readonly seed: Int,         // It numbers the puzzle, and picks its bends and roofs.
+  pub readonly taken_out: Gate?,  // The seed's town had this gate.
 }
   // The key follows the rules from the entrance to the exit, and no shorter walk does.
   claim is_shortest_crossing(@town, @key)
@@ -19,7 +20,7 @@ pub type Puzzle {
 
 pub type Rejection = cannot_be_crossed | needs_no_bell
 
-pub fn Puzzle.of(town: Town, taken_out: Gate? = none) -> Puzzle {
+pub fn Puzzle.of(town: Town, seed: Int, taken_out: Gate? = none) -> Puzzle {
   // A town is rejected only for a reason that's true of it.
   claim if fails Rejection.cannot_be_crossed {
     every walk: [Stop] { not is_crossing(town, walk) }
@@ -29,18 +30,20 @@ pub fn Puzzle.of(town: Town, taken_out: Gate? = none) -> Puzzle {
     any walk: [Stop] { is_crossing(town, walk) and not rings_a_bell(town, walk) }
   }
 
-  claim if succeeds { result.town == town and result.taken_out == taken_out }
+  claim if succeeds {
+    result.town == town and result.seed == seed and result.taken_out == taken_out
+  }
 
   key = shortest_crossing(town, :allowed) else fail Rejection.cannot_be_crossed
   if shortest_crossing(town, :avoided) is not none { fail Rejection.needs_no_bell }
-  Puzzle { town, key, taken_out }
+  Puzzle { town, key, seed, taken_out }
 }
 
 // Swaps the key for a walk that ties with it.
 pub fn Puzzle.with_key(self, take key: List<Stop>) -> Puzzle {
   proved require is_shortest_crossing(@town, key)
 
-  Puzzle { town: @town, key, taken_out: @taken_out }
+  Puzzle { ..self, key }
 }
 
 pub fn Puzzle.step_count(self) -> Int {
@@ -49,6 +52,15 @@ pub fn Puzzle.step_count(self) -> Int {
 
   @key.size - 1
 }
+
+// Such as "No. 85 (7 × 7, open 6,3,S)". This is all that it takes to make the same town again.
+pub fn Puzzle.name(self) -> Text {
+  opening = if @taken_out is some(gate) { ", open {gate.name()}" } else { "" }
+  "No. {@seed} ({@town.side} × {@town.side}{opening})"
+}
+
+// The first line of the key in words, and of the marks.
+pub fn Puzzle.title_line(self) -> Text { "{@name()}: {@step_count()} steps\n" }
 
 // A reader who ignores the hours that the key gives, and counts the bells instead, never finds it
 // at a gate that's shut.

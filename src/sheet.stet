@@ -24,62 +24,52 @@ const plain_letter_width = 0.54
 const opened_letter_width = 0.55  // With a gate's name too, the longest subtitles need a bit more.
 
 const rules_height = 172.0
+const how_to_enter_height = 130.0
+const legend_height = 96.0
 const stretches_per_row = 4
 const row_height = 32.0
 
-// The seed numbers the puzzle, and picks its bends and roofs.
-pub fn puzzle_sheet(puzzle: Puzzle, seed: Int) -> Text {
-  page(puzzle, challenge(puzzle, seed), draw_map(puzzle.town, none, seed), rules(), rules_height)
+// The line below the title.
+data Subtitle { text: Text, font_size: F64 }
+
+// What goes below the map.
+data Footer { drawing: Html, height: F64 }
+
+pub fn puzzle_sheet(puzzle: Puzzle) -> Text { unsolved_sheet(puzzle, rules()) }
+
+pub fn contest_sheet(puzzle: Puzzle) -> Text {
+  unsolved_sheet(puzzle, rules().above(how_to_enter()))
 }
 
-pub fn contest_sheet(puzzle: Puzzle, seed: Int) -> Text {
-  footer = Html.join([rules(), how_to_enter()])
-  page(
-    puzzle,
-    challenge(puzzle, seed),
-    draw_map(puzzle.town, none, seed),
-    footer,
-    rules_height + 130.0,
-  )
+fn unsolved_sheet(puzzle: Puzzle, footer: Footer) -> Text {
+  challenge = "{puzzle.name()} · Can you cross the town in {puzzle.step_count()} steps?"
+  page(fit_subtitle(challenge, puzzle), draw_map(puzzle.town, none, puzzle.seed), footer)
 }
 
-pub fn key_sheet(puzzle: Puzzle, seed: Int) -> Text {
+pub fn key_sheet(puzzle: Puzzle) -> Text {
   route = Route.of(puzzle.key)
-  subtitle = "Key to {label(puzzle, seed)} · Shortest walk: {puzzle.step_count()} steps, doubling back {route.double_backs()} times"
-  rows = route.stretches.size.ceil_div(stretches_per_row)
-  page(
-    puzzle,
-    subtitle,
-    draw_map(puzzle.town, route, seed),
-    itinerary(route),
-    96.0 + F64(rows) * row_height,
-  )
+  summary = "Key to {puzzle.name()} · Shortest walk: {puzzle.step_count()} steps, doubling back {route.double_backs()} times"
+  page(fit_subtitle(summary, puzzle), draw_map(puzzle.town, route, puzzle.seed), itinerary(route))
 }
 
-// This is all that it takes to make the same town again.
-pub fn label(puzzle: Puzzle, seed: Int) -> Text {
-  opening = if puzzle.taken_out is some(gate) { ", open {gate.name()}" } else { "" }
-  "No. {seed} ({puzzle.town.side} × {puzzle.town.side}{opening})"
-}
-
-fn challenge(puzzle: Puzzle, seed: Int) -> Text {
-  "{label(puzzle, seed)} · Can you cross the town in {puzzle.step_count()} steps?"
-}
-
-fn page(puzzle: Puzzle, subtitle: Str, map: Html, footer: Html, footer_height: F64) -> Text {
-  height = footer_top + footer_height
-
-  // A long seed makes a long subtitle, which shrinks to the map's width.
+// The text has the puzzle's name in it. A long seed makes that long, so it shrinks to the map's
+// width.
+fn fit_subtitle(text: Str, puzzle: Puzzle) -> Subtitle {
   letter_width = if puzzle.taken_out is none { plain_letter_width } else { opened_letter_width }
-  subtitle_size = min(19.0, (map_width / (letter_width * F64(subtitle.char_count()))).floor())
+  font_size = min(19.0, (map_width / (letter_width * F64(text.char_count()))).floor())
+  Subtitle { text, font_size }
+}
+
+fn page(subtitle: Subtitle, map: Html, footer: Footer) -> Text {
+  height = footer_top + footer.height
   svg: Html = """
     <svg xmlns="http://www.w3.org/2000/svg" width="{page_width}" height="{height}" viewBox="0 0 {page_width} {height}" font-family="Georgia, 'Liberation Serif', serif" fill="{ink}">
-    <title>Alleys That Change at Dusk, {subtitle}</title>
+    <title>Alleys That Change at Dusk, {subtitle.text}</title>
     <rect width="{page_width}" height="{height}" fill="{paper}"/>
     <text x="{page_width / 2.0}" y="58" font-size="38" text-anchor="middle">Alleys That Change at Dusk</text>
-    <text x="{page_width / 2.0}" y="90" font-size="{subtitle_size}" font-style="italic" text-anchor="middle">{subtitle}</text>
+    <text x="{page_width / 2.0}" y="90" font-size="{subtitle.font_size}" font-style="italic" text-anchor="middle">{subtitle.text}</text>
     {map}<g transform="translate(0,{footer_top})" font-size="18">
-    {footer}</g>
+    {footer.drawing}</g>
     </svg>
 
     """
@@ -112,28 +102,34 @@ fn draw_ends(town: Town, plan: Plan) -> Html {
     """
 }
 
-fn rules() -> Html {
-  """
+fn Footer.above(self, lower: Footer) -> Footer {
+  drawing: Html = "{@drawing}<g transform=\"translate(0,{@height})\">{lower.drawing}</g>\n"
+  Footer { drawing, height: @height + lower.height }
+}
+
+fn rules() -> Footer {
+  drawing: Html = """
     {legend()}<g text-anchor="middle"><text x="{page_width / 2.0}" y="96">You enter by day. A bell rings every time you step onto its tower.</text>
     <text x="{page_width / 2.0}" y="121">You may turn back anywhere, and leave at either hour.</text>
     <text x="{page_width / 2.0}" y="146">A step takes you to the next dot or tower. Count from the dot at IN to the dot at OUT.</text></g>
 
     """
+  Footer { drawing, height: rules_height }
 }
 
 // This is the same for every town, so it can't give away any of a key.
-fn how_to_enter() -> Html {
-  """
-    <g transform="translate(0,{rules_height})">{placed("compass", Point { x: 92.0, y: 56.0 }, compass())}<text x="170" y="25" font-weight="bold">To enter, write down your walk from the dot at IN.</text>
+fn how_to_enter() -> Footer {
+  drawing: Html = """
+    {placed("compass", Point { x: 92.0, y: 56.0 }, compass())}<text x="170" y="25" font-weight="bold">To enter, write down your walk from the dot at IN.</text>
     <text x="170" y="50">N, E, S and W are each one step, and N is up the page.</text>
     <text x="170" y="75">A count just before a letter repeats it, so 3W is WWW.</text>
-    <text x="170" y="100">Spaces and commas between moves mean nothing.</text></g>
-
+    <text x="170" y="100">Spaces and commas between moves mean nothing.</text>
     """
+  Footer { drawing, height: how_to_enter_height }
 }
 
 // Lists the stretches in order, under the numbers that they have on the map.
-fn itinerary(route: Route) -> Html {
+fn itinerary(route: Route) -> Footer {
   var entries: List<Html> = [legend()]
   for i, stretch in route.stretches {
     x = 70.0 + F64(i % stretches_per_row) * 185.0
@@ -145,7 +141,8 @@ fn itinerary(route: Route) -> Html {
       """)
   }
 
-  Html.join(entries)
+  rows = route.stretches.size.ceil_div(stretches_per_row)
+  Footer { drawing: Html.join(entries), height: legend_height + F64(rows) * row_height }
 }
 
 fn legend() -> Html {

@@ -4,20 +4,15 @@ import ./marking { is_all_of, mark, perfect_means_shortest }
 import ./moves { Heading, Move, gather_moves, spelled_out, write_moves }
 import ./puzzle { Puzzle }
 import ./route { Route, Step, joined }
-import ./sheet { label }
 
-pub fn key_in_words(puzzle: Puzzle, seed: Int) -> Text {
+pub fn key_in_words(puzzle: Puzzle) -> Text {
   route = Route.of(puzzle.key)
-  var words = title_line(puzzle, seed)
+  var words = puzzle.title_line()
   for i, moves in moves_by_stretch(route) {
     words.add("{i + 1}. By {route.stretches[i].hour}: {write_moves(moves)}\n")
   }
 
   words + "Perfect walks: {Distances.of(puzzle.town).count_perfect_walks()}\n"
-}
-
-pub fn title_line(puzzle: Puzzle, seed: Int) -> Text {
-  "{label(puzzle, seed)}: {puzzle.step_count()} steps\n"
 }
 
 fn moves_by_stretch(route: Route) -> List<List<Move>> {
