@@ -7,6 +7,7 @@ import ./entries { mark_entries }
 import ./gates { find_gate }
 import ./layout { TownSize }
 import ./opening { take_out }
+import ./puzzle { Puzzle }
 import ./sheet { contest_sheet, key_sheet, puzzle_sheet }
 import ./words { key_in_words }
 
@@ -42,52 +43,30 @@ claim before io.save_or_print(out, _) {
 
 claim never uses files except [io.read, io.is_same_file, io.save_or_print]
 
+// The command line was right, but it leads to nothing that's fit to print.
+type NoGoodPuzzle { reason: LogLine }
+
 fn main() -> u8 {
-  options = cli.read<Options>("alleys", reject_repeats: true) catch e { return cli.report(e) }
-  would_lose_entries = options.out_is_the_entries() catch e { return io.report(3, "alleys: {e}") }
-  if would_lose_entries {
-    reason: LogLine = "--mark and --out name the same file, so the marks would replace the entries"
-    return cli.report(cli.invalid("alleys", reason))
-  }
-
-  var puzzle = design(options.seed, options.size) catch _ {
-    return io.report(1, "alleys: no town from this seed made a good puzzle, so try another")
-  }
-
-  if options.open?.text() is some(name) {
-    gate = find_gate(puzzle.town, name) catch e {
-      return cli.report(cli.invalid("alleys", "--open {quoted_line(name)}: {e.message}"))
+  run() catch e {
+    return match e {
+      cli.Error(error) => cli.report(error)
+      NoGoodPuzzle(failure) => io.report(1, "alleys: {failure.reason}")
+      io.Error(error) => io.report(3, "alleys: {error}")
     }
-
-    old_steps = puzzle.step_count()
-    puzzle = take_out(puzzle, gate, options.size) catch e {
-      return io.report(1, "alleys: --open {name}: {e.reason(options.size)}, so try another gate")
-    }
-
-    if puzzle.step_count() == old_steps {
-      town = unquoted_line(puzzle.name())
-      Log.line("alleys: {town} is still {old_steps} steps, so the old key is perfect")
-    }
-  }
-
-  output = if options.key {
-    key_sheet(puzzle)
-  } else if options.contest {
-    contest_sheet(puzzle)
-  } else if options.words {
-    key_in_words(puzzle)
-  } else if options.mark is some(file) {
-    entries = io.read(file.path()) catch e { return io.report(3, "alleys: {e}") }
-    mark_entries(puzzle, entries)
-  } else {
-    puzzle_sheet(puzzle)
-  }
-
-  io.save_or_print(options.out?.path(), add => add(output)) catch e {
-    return io.report(3, "alleys: {e}")
   }
 
   0
+}
+
+fn run() {
+  options = cli.read<Options>("alleys", reject_repeats: true)
+  if options.out_is_the_entries() {
+    reason: LogLine = "--mark and --out name the same file, so the marks would replace the entries"
+    fail cli.invalid("alleys", reason)
+  }
+
+  output = options.output_for(options.make_puzzle())
+  io.save_or_print(options.out?.path(), add => add(output))
 }
 
 fn Options.out_is_the_entries(self) -> Bool {
@@ -96,4 +75,45 @@ fn Options.out_is_the_entries(self) -> Bool {
 
   // One name that's given twice is wrong even if there's no such file.
   entries.text() == out.text() or io.is_same_file(entries.path(), out.path())
+}
+
+fn Options.make_puzzle(self) -> Puzzle {
+  first = design(@seed, @size) catch _ {
+    fail NoGoodPuzzle { reason: "no town from this seed made a good puzzle, so try another" }
+  }
+
+  gate_name = @open?.text() else return first
+  second = open_gate(first, gate_name, @size)
+  warn_if_old_key_wins(first, second)
+  second
+}
+
+fn open_gate(first: Puzzle, gate_name: Str, size: TownSize) -> Puzzle {
+  // Both refusals quote the value. Left to itself, a LogLine wouldn't quote a plain word, like 63S.
+  option: LogLine = "--open {quoted_line(gate_name)}"
+  gate = find_gate(first.town, gate_name) catch e {
+    fail cli.invalid("alleys", "{option}: {e.message}")
+  }
+
+  take_out(first, gate, size) catch e {
+    fail NoGoodPuzzle { reason: "{option}: {e.reason(size)}, so try another gate" }
+  }
+}
+
+// `opening.same_target_means_old_key_wins` proves that it's enough to compare the steps.
+fn warn_if_old_key_wins(first: Puzzle, second: Puzzle) {
+  if second.step_count() != first.step_count() { return }
+
+  // The name is safe without quotes. It's written from numbers and a compass letter, and has none
+  // of the text that was typed.
+  name = unquoted_line(second.name())
+  Log.line("alleys: {name} is still {second.step_count()} steps, so the old key is perfect")
+}
+
+fn Options.output_for(self, puzzle: Puzzle) -> Text {
+  if @key { return key_sheet(puzzle) }
+  if @contest { return contest_sheet(puzzle) }
+  if @words { return key_in_words(puzzle) }
+  if @mark is some(file) { return mark_entries(puzzle, io.read(file.path())) }
+  puzzle_sheet(puzzle)
 }
