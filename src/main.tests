@@ -1,9 +1,20 @@
 // These tests run the real main on a simulated machine.
-import server/scenarios { CommandResult, read_file, run_command, write_file }
+import server/scenarios { CommandResult, main_host, read_file, run_command, write_file }
 
 fn with_tool(scene: fn()) {
   scenarios.run(main, autostart: false, files: [("old.svg", "an earlier picture")], scene)
 }
+
+// Checks that the command is refused, with nothing printed or saved, and returns its message.
+fn refusal(arguments: Str, exit_code: Int) -> Text {
+  files_before = all_files()
+  result = run_command(arguments)
+  expect result.exit_code == exit_code and result.stdout == ""
+  expect all_files() == files_before
+  result.stderr
+}
+
+fn all_files() -> Map<Text, List<u8>> { main_host().edit_disk(disk => disk.files) }
 
 test "the puzzle is printed, or saved in place of an earlier file" with scenarios {
   set_time_limit(120s)
@@ -26,8 +37,7 @@ test "only the key shows the walk" with scenarios {
 test "a wrong command line draws nothing" with scenarios {
   with_tool(() => {
     for arguments in ["", "dusk", "1 2", "1 --size huge", "9223372036854775808"] {
-      result = run_command(arguments)
-      expect result.exit_code == 2 and result.stdout == "" and result.stderr != ""
+      expect refusal(arguments, 2) != ""
     }
   })
 }
@@ -35,10 +45,8 @@ test "a wrong command line draws nothing" with scenarios {
 test "a picture that can't be saved is reported" with scenarios {
   set_time_limit(120s)
   with_tool(() => {
-    expect run_command("7 -s small -o missing/town.svg") == CommandResult {
-      exit_code: 3,
-      stderr: "alleys: \"missing/town.svg\": no such file or folder\n",
-    }
+    expect refusal("7 -s small -o missing/town.svg", 3)
+      == "alleys: \"missing/town.svg\": no such file or folder\n"
   })
 }
 
@@ -88,8 +96,7 @@ test "only one thing can be asked for at a time" with scenarios {
   with_tool(() => {
     for i, first in choices {
       for second in choices[..i] {
-        result = run_command("85 -s small {first} {second}")
-        expect result.exit_code == 2 and result.stdout == "" and result.stderr.contains("only one")
+        expect refusal("85 -s small {first} {second}", 2).contains("only one")
       }
     }
   })
@@ -239,9 +246,8 @@ test "full stops and no-break spaces cost a right answer nothing" with scenarios
 test "marks are saved only if the entries can be read" with scenarios {
   set_time_limit(120s)
   with_tool(() => {
-    expect run_command("7 -s small --mark lost.txt -o old.svg")
-      == CommandResult { exit_code: 3, stderr: "alleys: \"lost.txt\": no such file or folder\n" }
-    expect read_file("old.svg") == "an earlier picture"
+    expect refusal("7 -s small --mark lost.txt -o old.svg", 3)
+      == "alleys: \"lost.txt\": no such file or folder\n"
 
     write_file("empty.txt", "")
     expect run_command("7 -s small --mark empty.txt -o marks.txt") == CommandResult {}
@@ -249,19 +255,16 @@ test "marks are saved only if the entries can be read" with scenarios {
   })
 }
 
-fn check_entries_are_kept(options: Str) {
-  result = run_command("85 -s small {options}")
-  expect read_file("post.txt") == "Card 1: S\n"
-  expect result.exit_code == 2 and result.stdout == "" and result.stderr.contains("same file")
-}
-
 test "marks can't be saved under the entries' own name" with scenarios {
+  options = each(
+    "--mark post.txt -o post.txt",
+    "--out=post.txt --mark=post.txt",
+    "--mark lost.txt -o lost.txt",
+    "--mark post.txt -o ./post.txt",
+  )
   with_tool(() => {
     write_file("post.txt", "Card 1: S\n")
-    check_entries_are_kept("--mark post.txt -o post.txt")
-    check_entries_are_kept("--out=post.txt --mark=post.txt")
-    check_entries_are_kept("--mark lost.txt -o lost.txt")
-    check_entries_are_kept("--mark post.txt -o ./post.txt")
+    expect refusal("85 -s small {options}", 2).contains("same file")
   })
 }
 
@@ -396,15 +399,6 @@ test "each sheet names the gate that's out, and has the new target" with scenari
   })
 }
 
-fn check_refused(town: Str, gate: Str, exit_code: Int, reason: Str) {
-  with_tool(() => {
-    result = run_command("{town} --open {gate} -o old.svg")
-    expect result.exit_code == exit_code and result.stdout == ""
-    expect result.stderr.contains("--open \"{gate}\": {reason}")
-    expect read_file("old.svg") == "an earlier picture"
-  })
-}
-
 test "a value that names no gate is quoted, and nothing is saved" with scenarios {
   set_time_limit(120s)
   (gate, reason) = each(
@@ -413,7 +407,10 @@ test "a value that names no gate is quoted, and nothing is saved" with scenarios
     ("63S", "expected ROW,COLUMN,SIDE"),
     ("-x,3,S", "expected ROW,COLUMN,SIDE"),
   )
-  check_refused("85 -s small", gate, 2, reason)
+  with_tool(() => {
+    message = refusal("85 -s small --open {gate} -o old.svg", 2)
+    expect message.contains("--open \"{gate}\": {reason}")
+  })
 }
 
 test "a gate that would spoil the puzzle is refused, whatever is asked for" with scenarios {
@@ -425,7 +422,10 @@ test "a gate that would spoil the puzzle is refused, whatever is asked for" with
     ("1 --words", "6,7,E", "the key would double back fewer than 4 times"),
     ("97 -s small --key", "3,6,E", "the key would double back fewer than 3 times, or hide its own"),
   )
-  check_refused(town, gate, 1, reason)
+  with_tool(() => {
+    message = refusal("{town} --open {gate} -o old.svg", 1)
+    expect message.contains("--open \"{gate}\": {reason}")
+  })
 }
 
 test "an option that's given twice is named, and nothing is saved" with scenarios {
@@ -443,10 +443,7 @@ test "an option that's given twice is named, and nothing is saved" with scenario
   )
   with_tool(() => {
     write_file("tue.txt", "Card 2: W\n")
-    result = run_command("85 {arguments}")
-    expect read_file("old.svg") == "an earlier picture" and read_file("new.svg") is none
-    expect result.exit_code == 2 and result.stdout == ""
-    expect result.stderr.contains("{option} was given twice")
+    expect refusal("85 {arguments}", 2).contains("{option} was given twice")
   })
 }
 
