@@ -1,5 +1,6 @@
 // These tests run the real main on a simulated machine.
 import server/scenarios { CommandResult, main_host, read_file, run_command, write_file }
+import ./keys { changed, key_1, key_85, letter_by_letter, words_1, words_85 }
 
 fn with_tool(scene: fn()) {
   scenarios.run(main, autostart: false, files: [("old.svg", "an earlier picture")], scene)
@@ -62,32 +63,10 @@ test "a contest's sheet is saved, with a compass and no walk" with scenarios {
 
 test "the key is given in words" with scenarios {
   set_time_limit(120s)
-  small = """
-    No. 85 (7 × 7): 52 steps
-    1. By day: S E 2S W N W
-    2. By night: E S E 2N W N 4W S W N
-    3. By day: S E N 2E 2S W S
-    4. By night: N W 2S W 2S 2E 2N E
-    5. By day: 3W 2S 5E
-    Perfect walks: 1
-
-    """
-  medium = """
-    No. 1 (9 × 9): 108 steps
-    1. By day: S W S 2W S 2W N W N E N 3E S 2W
-    2. By night: E N E 2S W S 2W N W N E N 2W S W N
-    3. By day: 6S E 4N
-    4. By night: S W 3S E 2N 3E S E S 2E 2S E 3N 2W N 2E 2N
-    5. By day: 2S 2W S 2W N W S W S E S W S 2W N E
-    6. By night: W S 2E N 3E
-    7. By day: W S
-    Perfect walks: 32
-
-    """
   with_tool(() => {
-    expect run_command("85 -s small --words") == CommandResult { stdout: small }
+    expect run_command("85 -s small --words") == CommandResult { stdout: words_85 }
     expect run_command("1 --words -o words.txt") == CommandResult {}
-    expect read_file("words.txt") == medium
+    expect read_file("words.txt") == words_1
   })
 }
 
@@ -105,13 +84,13 @@ test "only one thing can be asked for at a time" with scenarios {
 test "each entry is marked, and then they're tallied" with scenarios {
   set_time_limit(120s)
   entries = """
-    Card 1: S E 2S W N W E S E 2N W N 4W S W N S E N 2E 2S W S N W 2S W 2S 2E 2N E 3W 2S 5E
-    Card 2: S N S E 2S W N W E S E 2N W N 4W S W N S E N 2E 2S W S N W 2S W 2S 2E 2N E 3W 2S 5E
+    Card 1: {key_85}
+    Card 2: S N {key_85}
     Card 3: S E 2S W N W E S E 2N N
     Card 4: W
     Card 5: E
     Card 6: S E 2S W N W
-    Card 7: S E 2S W N W E S E 2N W N 4W S W N S E N 2E 2S W S N W 2S W 2S 2E 2N E 3W 2S 4E
+    Card 7: {changed(key_85, [("5E", "4E")])}
     Card 8: S E two S
 
     """
@@ -136,13 +115,20 @@ test "each entry is marked, and then they're tallied" with scenarios {
 
 test "ties are perfect, however they're written" with scenarios {
   set_time_limit(120s)
+  one_tie = changed(key_1, [("2S 2W S 2W", "2S 3W S W")])
+  another_tie = changed(key_1, [
+    ("S W S 2W S 2W", "S W S 3W S W"),
+    ("3E S E S 2E", "2E S E S 3E"),
+    ("2S 2W S 2W", "S 2W S W S W"),
+  ])
+  third_tie = changed(key_1, [("3E S E S", "2E S 2E S")])
   entries = """
-    The key: S W S 2W S 2W N W N E N 3E S 2W E N E 2S W S 2W N W N E N 2W S W N 6S E 4N S W 3S E 2N 3E S E S 2E 2S E 3N 2W N 2E 2N 2S 2W S 2W N W S W S E S W S 2W N E W S 2E N 3E W S
+    The key: {key_1}
 
-      A tie : swswwswwnwneneeeswwenesswswwnwnenwwswnssssssennnnswsssenneeeseseessennnwwneennsswwwswnwswseswswwnewseeneeews
-    A tie: S, W, S, 3W, S, W, N, W, N, E, N, 3E, S, 2W, E, N, E, 2S, W, S, 2W, N, W, N, E, N, 2W, S, W, N, 6S, E, 4N, S, W, 3S, E, 2N, 2E, S, E, S, 3E, 2S, E, 3N, 2W, N, 2E, 2N, S, 2W, S, W, S, W, N, W, S, W, S, E, S, W, S, 2W, N, E, W, S, 2E, N, 3E, W, S
-    Through the gap:\tSWS2WS2WNWNEN3ES2WENE2SWS2WNWNEN2WSWN6SE4NSW3SE2N2ES2ES2E2SE3N2WN2E2N2S2WS2WNWSWSESWS2WNEWS2EN3EW2S
-    From outside: 2S W S 2W S 2W N W N E N 3E S 2W E N E 2S W S 2W N W N E N 2W S W N 6S E 4N S W 3S E 2N 3E S E S 2E 2S E 3N 2W N 2E 2N 2S 2W S 2W N W S W S E S W S 2W N E W S 2E N 3E W S
+      A tie : {letter_by_letter(one_tie).lower_ascii()}
+    A tie: {another_tie.replace(" ", ", ")}
+    Through the gap:\t{changed(third_tie, [("3E W S", "3E W 2S")]).replace(" ", "")}
+    From outside: {changed(key_1, [("S W S 2W S", "2S W S 2W S")])}
     """
   marks = """
     No. 1 (9 × 9): 108 steps
@@ -163,10 +149,10 @@ test "ties are perfect, however they're written" with scenarios {
 test "near misses and garbled lines get their own marks" with scenarios {
   set_time_limit(120s)
   entries = """
-    Back again: S E 2S W N W E S E 2N W N 4W S W N S E N 2E 2S W S N W 2S W 2S 2E 2N E 3W 2S 5E E W
-    Past it: S E 2S W N W E S E 2N W N 4W S W N S E N 2E 2S W S N W 2S W 2S 2E 2N E 3W 2S 5E E
-    Too far: S E 2S W N W E S E 2N W N 4W S W N S E N 2E 2S W S N W 2S W 2S 2E 2N E 3W 2S 5E 2S
-    Late slip: S E 2S W N W E S E 2N W N 4W S W N S E N 2E 2S W S N W 2S W 2S 2E 2N E 3W 2S 3E N E S E S
+    Back again: {key_85} E W
+    Past it: {key_85} E
+    Too far: {key_85} 2S
+    Late slip: {changed(key_85, [("5E", "3E N E S E S")])}
     Second ring: S E 2S W N W E W E S E 2N W N W
     Home: N
     Nothing:
@@ -211,18 +197,17 @@ test "near misses and garbled lines get their own marks" with scenarios {
 
 test "full stops and no-break spaces cost a right answer nothing" with scenarios {
   set_time_limit(120s)
-  key = "S E 2S W N W E S E 2N W N 4W S W N S E N 2E 2S W S N W 2S W 2S 2E 2N E 3W 2S 5E"
   entries = concat([
-    "Stop: {key}.\r",
-    "Stops: {key.replace(" ", ". ")}.\r",
+    "Stop: {key_85}.\r",
+    "Stops: {key_85.replace(" ", ". ")}.\r",
     "\u{a0}\r\n",
-    " Mrs Voilà : {key} \n".replace(" ", "\u{a0}"),
+    " Mrs Voilà : {key_85} \n".replace(" ", "\u{a0}"),
     "\r",
     "Count apart: S E 2.S\r",
     "Count apart: S E 2\u{a0}S\r\n",
-    "\u{a0}: {key}\r",
+    "\u{a0}: {key_85}\r",
     "No. 9: .\r",
-    "Mon 10:30 Ann: {key}\r",
+    "Mon 10:30 Ann: {key_85}\r",
   ])
   marks = """
     No. 85 (7 × 7): 52 steps
@@ -283,21 +268,12 @@ const warning = "alleys: No. 85 (7 × 7, open 1,7,S) is still 52 steps, so the o
 
 test "with a gate out, the words are the new town's" with scenarios {
   set_time_limit(120s)
-  (gate, heading, fourth, fifth, stderr) = each(
-    ("6,3,S", "open 6,3,S): 48", "N W 2S W 2S 2E 2N E", "W 2S 3E", ""),
-    ("6,2,w", "open 6,1,E): 50", "N W 2S W S 2E N E", "3W 2S 5E", ""),
-    ("2,7,N", "open 1,7,S): 52", "N W 2S W 2S 2E 2N E", "3W 2S 5E", warning),
+  (gate, title, short_cuts, stderr) = each<(Str, Str, List<(Str, Str)>, Str)>(
+    ("6,3,S", "open 6,3,S): 48", [("3W 2S 5E", "W 2S 3E")], ""),
+    ("6,2,w", "open 6,1,E): 50", [("2S 2E 2N E", "S 2E N E")], ""),
+    ("2,7,N", "open 1,7,S): 52", [], warning),
   )
-  words = """
-    No. 85 (7 × 7, {heading} steps
-    1. By day: S E 2S W N W
-    2. By night: E S E 2N W N 4W S W N
-    3. By day: S E N 2E 2S W S
-    4. By night: {fourth}
-    5. By day: {fifth}
-    Perfect walks: 1
-
-    """
+  words = changed(changed(words_85, short_cuts), [("7 × 7): 52", "7 × 7, {title}")])
   with_tool(() => {
     expect run_command("85 -s small --open {gate} --words")
       == CommandResult { stdout: words, stderr }
@@ -306,10 +282,16 @@ test "with a gate out, the words are the new town's" with scenarios {
 
 test "with a gate out, the marks are the new town's" with scenarios {
   set_time_limit(120s)
+  new_key = changed(key_1, [("S E S 2E 2S E 3N 2W", "S 2E")])
+  tie = changed(new_key, [
+    ("S W S 2W S 2W", "S W S 3W S W"),
+    ("2N 3E S 2E", "2N 2E S 3E"),
+    ("2S 2W S 2W", "S 2W S W S W"),
+  ])
   entries = """
-    New: S W S 2W S 2W N W N E N 3E S 2W E N E 2S W S 2W N W N E N 2W S W N 6S E 4N S W 3S E 2N 3E S 2E N 2E 2N 2S 2W S 2W N W S W S E S W S 2W N E W S 2E N 3E W S
-    A tie: S W S 3W S W N W N E N 3E S 2W E N E 2S W S 2W N W N E N 2W S W N 6S E 4N S W 3S E 2N 2E S 3E N 2E 2N S 2W S W S W N W S W S E S W S 2W N E W S 2E N 3E W S
-    Last week: S W S 2W S 2W N W N E N 3E S 2W E N E 2S W S 2W N W N E N 2W S W N 6S E 4N S W 3S E 2N 3E S E S 2E 2S E 3N 2W N 2E 2N 2S 2W S 2W N W S W S E S W S 2W N E W S 2E N 3E W S
+    New: {new_key}
+    A tie: {tie}
+    Last week: {key_1}
     Nothing:
     Other gate: S W S W N
 
@@ -330,11 +312,10 @@ test "with a gate out, the marks are the new town's" with scenarios {
   })
 }
 
-const two_weeks = """
-  This week: S E 2S W N W E S E 2N W N 4W S W N S E N 2E 2S W S N W 2S W 2S 2E 2N E W 2S 3E
-  Last week: S E 2S W N W E S E 2N W N 4W S W N S E N 2E 2S W S N W 2S W 2S 2E 2N E 3W 2S 5E
-
-  """
+// This week's walk is the key to No. 85 with the gate at 6,3,S out.
+fn two_weeks() -> Text {
+  "This week: {changed(key_85, [("3W 2S 5E", "W 2S 3E")])}\nLast week: {key_85}\n"
+}
 
 test "the marks say which town they're for, even if there are none" with scenarios {
   set_time_limit(120s)
@@ -346,7 +327,7 @@ test "the marks say which town they're for, even if there are none" with scenari
 
     """
   with_tool(() => {
-    write_file("post.txt", two_weeks)
+    write_file("post.txt", two_weeks())
     expect run_command("85 -s small --mark post.txt") == CommandResult { stdout: marks }
 
     write_file("empty.txt", "")
@@ -365,7 +346,7 @@ test "I'm told if last week's key can win, and still get the marks" with scenari
 
     """
   with_tool(() => {
-    write_file("post.txt", two_weeks)
+    write_file("post.txt", two_weeks())
     expect run_command("85 -s small --open 1,7,S --mark post.txt")
       == CommandResult { stdout: marks, stderr: warning }
   })
@@ -379,7 +360,7 @@ test "every output names its town and its target" with scenarios {
   )
   choice = each("", "--key", "--contest", "--words", "--mark post.txt")
   with_tool(() => {
-    write_file("post.txt", two_weeks)
+    write_file("post.txt", two_weeks())
     expect run_command("85 -s small {opening} {choice} -o saved") == CommandResult {}
     expect read_file("saved") is some(output)
       and output.lines().any(line => line.contains(name) and line.contains(target))
@@ -388,14 +369,14 @@ test "every output names its town and its target" with scenarios {
 
 test "each sheet names the gate that's out, and has the new target" with scenarios {
   set_time_limit(120s)
-  (option, heading) = each(
+  (option, subtitle) = each(
     ("", ">No. 85 (7 × 7, open 6,3,S) · Can you cross the town in 48 steps?<"),
     ("--contest", ">No. 85 (7 × 7, open 6,3,S) · Can you cross the town in 48 steps?<"),
     ("--key", ">Key to No. 85 (7 × 7, open 6,3,S) · Shortest walk: 48 steps,"),
   )
   with_tool(() => {
     expect run_command("85 -s small --open 6,3,S {option} -o sheet.svg") == CommandResult {}
-    expect read_file("sheet.svg") is some(sheet) and sheet.contains(heading)
+    expect read_file("sheet.svg") is some(sheet) and sheet.contains(subtitle)
   })
 }
 
@@ -500,15 +481,14 @@ test "a gate's numbers may have zeros in front" with scenarios {
 
 test "odd counts, odd labels and a long walk get their own marks" with scenarios {
   set_time_limit(120s)
-  key = "S E 2S W N W E S E 2N W N 4W S W N S E N 2E 2S W S N W 2S W 2S 2E 2N E 3W 2S 5E"
   entries = """
-    \u{feff}Zeros: {key.replace("3W 2S 5E", "03W 2S 005E")}
+    \u{feff}Zeros: {changed(key_85, [("3W 2S 5E", "03W 2S 005E")])}
     Nought: 00S
-    \u{1b}[AAl: {key} S
+    \u{1b}[AAl: {key_85} S
     \u{feff}Bo: S
-    Mon 10:30 Ann: {key}
+    Mon 10:30 Ann: {key_85}
     From: Wes
-    Pacing: {"SN".repeat(600)} {key}
+    Pacing: {"SN".repeat(600)} {key_85}
 
     """
   marks = """
