@@ -17,6 +17,53 @@ fn refusal(arguments: Str, exit_code: Int) -> Text {
 
 fn all_files() -> Map<Text, List<u8>> { main_host().edit_disk(disk => disk.files) }
 
+// This week's walk is the key to No. 85 with the gate at 6,3,S out.
+fn two_weeks() -> Text {
+  "This week: {changed(key_85, [("3W 2S 5E", "W 2S 3E")])}\nLast week: {key_85}\n"
+}
+
+// --- The command line ---
+
+test "a wrong command line draws nothing" with scenarios {
+  with_tool(() => {
+    for arguments in ["", "dusk", "1 2", "1 --size huge", "9223372036854775808"] {
+      expect refusal(arguments, 2) != ""
+    }
+  })
+}
+
+test "only one thing can be asked for at a time" with scenarios {
+  choices = ["--key", "--contest", "--words", "--mark old.svg"]
+  with_tool(() => {
+    for i, first in choices {
+      for second in choices[..i] {
+        expect refusal("85 -s small {first} {second}", 2).contains("only one")
+      }
+    }
+  })
+}
+
+test "an option that's given twice is named, and nothing is saved" with scenarios {
+  set_time_limit(120s)
+  (option, arguments) = each(
+    ("--mark", "-s small --mark old.svg --mark tue.txt -o old.svg"),
+    ("--mark", "--mark tue.txt --mark=tue.txt"),
+    ("--open", "-s small --open 6,3,S --words --open 6,1,E"),
+    ("--open", "-s small --open=6,3,S --open 6,3,S"),
+    ("--size", "-s small --size large -o old.svg"),
+    ("--size", "-s medium -smedium"),
+    ("--size", "-s small --size small"),
+    ("--out", "--out old.svg -o new.svg"),
+    ("--out", "-o old.svg -ko old.svg"),
+  )
+  with_tool(() => {
+    write_file("tue.txt", "Card 2: W\n")
+    expect refusal("85 {arguments}", 2).contains("{option} was given twice")
+  })
+}
+
+// --- Saving, and keeping the entries ---
+
 test "the puzzle is printed, or saved in place of an earlier file" with scenarios {
   set_time_limit(120s)
   picture = puzzle_sheet(design(7, :small))
@@ -27,27 +74,57 @@ test "the puzzle is printed, or saved in place of an earlier file" with scenario
   })
 }
 
-test "only the key shows the walk" with scenarios {
-  set_time_limit(120s)
-  with_tool(() => {
-    expect run_command("7 -s small --key").stdout.contains("class=\"night\"")
-    expect not run_command("7 -s small").stdout.contains("class=\"night\"")
-  })
-}
-
-test "a wrong command line draws nothing" with scenarios {
-  with_tool(() => {
-    for arguments in ["", "dusk", "1 2", "1 --size huge", "9223372036854775808"] {
-      expect refusal(arguments, 2) != ""
-    }
-  })
-}
-
 test "a picture that can't be saved is reported" with scenarios {
   set_time_limit(120s)
   with_tool(() => {
     expect refusal("7 -s small -o missing/town.svg", 3)
       == "alleys: \"missing/town.svg\": no such file or folder\n"
+  })
+}
+
+test "marks are saved only if the entries can be read" with scenarios {
+  set_time_limit(120s)
+  with_tool(() => {
+    expect refusal("7 -s small --mark lost.txt -o old.svg", 3)
+      == "alleys: \"lost.txt\": no such file or folder\n"
+
+    write_file("empty.txt", "")
+    expect run_command("7 -s small --mark empty.txt -o marks.txt") == CommandResult {}
+    expect read_file("marks.txt") == "No. 7 (7 × 7): 65 steps\nPerfect: 0 of 0\n"
+  })
+}
+
+test "marks can't be saved under the entries' own name" with scenarios {
+  options = each(
+    "--mark post.txt -o post.txt",
+    "--out=post.txt --mark=post.txt",
+    "--mark lost.txt -o lost.txt",
+    "--mark post.txt -o ./post.txt",
+  )
+  with_tool(() => {
+    write_file("post.txt", "Card 1: S\n")
+    expect refusal("85 -s small {options}", 2).contains("same file")
+  })
+}
+
+test "marks can be saved over a copy of the entries" with scenarios {
+  set_time_limit(120s)
+  with_tool(() => {
+    for path in ["post.txt", "copy/post.txt"] { write_file(path, "Card 1: S\n") }
+    expect run_command("85 -s small --mark post.txt -o copy/post.txt") == CommandResult {}
+    expect read_file("post.txt") == "Card 1: S\n"
+    expect read_file("copy/post.txt")
+      == "No. 85 (7 × 7): 52 steps\nCard 1: ends 51 steps from OUT\nPerfect: 0 of 1\n"
+  })
+}
+
+// --- Pictures and words ---
+
+test "only the key shows the walk" with scenarios {
+  set_time_limit(120s)
+  with_tool(() => {
+    expect run_command("7 -s small --key").stdout.contains("class=\"night\"")
+    expect not run_command("7 -s small").stdout.contains("class=\"night\"")
   })
 }
 
@@ -70,16 +147,41 @@ test "the key is given in words" with scenarios {
   })
 }
 
-test "only one thing can be asked for at a time" with scenarios {
-  choices = ["--key", "--contest", "--words", "--mark old.svg"]
+test "the key is given in words for a negative seed, and if that's asked for twice" with scenarios {
+  set_time_limit(120s)
+  negative = """
+    No. -3 (7 × 7): 55 steps
+    1. By day: 3E 2S 2W S
+    2. By night: N 2E 2N 3W S W S W 2S E N E S
+    3. By day: 3N W S W S W S 2E S W
+    4. By night: E S 4E N W
+    5. By day: E S 6W
+    Perfect walks: 8
+
+    """
+  large = """
+    No. 4 (12 × 12): 163 steps
+    1. By day: 4E S 2W S
+    2. By night: N E 2S W S W S W N
+    3. By day: S E N E 3S W S W N W N
+    4. By night: S E S 2E 3S 3E N 2W 2N
+    5. By day: S 2W 2S 4E N W 2N 3E N
+    6. By night: S 3W N W N E 2N 2E S W 2S E N E 3N 3W N E N E N W
+    7. By day: E 2S E S 7W N W S W S W 2N E N E N 2W S W N
+    8. By night: S E N 2E S 2E S W S W N W 2S E S 2W N W N
+    9. By day: 4S E 2S W S 3E S E
+    10. By night: 2W
+    Perfect walks: 80
+
+    """
+  (arguments, words) =
+    each(("-3 -s small --words", negative), ("4 --size large --words --words", large))
   with_tool(() => {
-    for i, first in choices {
-      for second in choices[..i] {
-        expect refusal("85 -s small {first} {second}", 2).contains("only one")
-      }
-    }
+    expect run_command(arguments) == CommandResult { stdout: words }
   })
 }
+
+// --- Marks ---
 
 test "each entry is marked, and then they're tallied" with scenarios {
   set_time_limit(120s)
@@ -228,41 +330,37 @@ test "full stops and no-break spaces cost a right answer nothing" with scenarios
   })
 }
 
-test "marks are saved only if the entries can be read" with scenarios {
+test "odd counts, odd labels and a long walk get their own marks" with scenarios {
   set_time_limit(120s)
-  with_tool(() => {
-    expect refusal("7 -s small --mark lost.txt -o old.svg", 3)
-      == "alleys: \"lost.txt\": no such file or folder\n"
+  entries = """
+    \u{feff}Zeros: {changed(key_85, [("3W 2S 5E", "03W 2S 005E")])}
+    Nought: 00S
+    \u{1b}[AAl: {key_85} S
+    \u{feff}Bo: S
+    Mon 10:30 Ann: {key_85}
+    From: Wes
+    Pacing: {"SN".repeat(600)} {key_85}
 
-    write_file("empty.txt", "")
-    expect run_command("7 -s small --mark empty.txt -o marks.txt") == CommandResult {}
-    expect read_file("marks.txt") == "No. 7 (7 × 7): 65 steps\nPerfect: 0 of 0\n"
+    """
+  marks = """
+    No. 85 (7 × 7): 52 steps
+    Zeros: perfect, 52 steps
+    Line 2: can't be read
+    \u{fffd}[AAl: perfect, 52 steps
+    \u{feff}Bo: ends 51 steps from OUT
+    Line 5: can't be read
+    From: blocked at step 1 by a moon gate
+    Pacing: 1252 steps, 1200 too many, astray at step 2
+    Perfect: 2 of 7
+
+    """
+  with_tool(() => {
+    write_file("odd.txt", entries)
+    expect run_command("85 -s small --mark odd.txt") == CommandResult { stdout: marks }
   })
 }
 
-test "marks can't be saved under the entries' own name" with scenarios {
-  options = each(
-    "--mark post.txt -o post.txt",
-    "--out=post.txt --mark=post.txt",
-    "--mark lost.txt -o lost.txt",
-    "--mark post.txt -o ./post.txt",
-  )
-  with_tool(() => {
-    write_file("post.txt", "Card 1: S\n")
-    expect refusal("85 -s small {options}", 2).contains("same file")
-  })
-}
-
-test "marks can be saved over a copy of the entries" with scenarios {
-  set_time_limit(120s)
-  with_tool(() => {
-    for path in ["post.txt", "copy/post.txt"] { write_file(path, "Card 1: S\n") }
-    expect run_command("85 -s small --mark post.txt -o copy/post.txt") == CommandResult {}
-    expect read_file("post.txt") == "Card 1: S\n"
-    expect read_file("copy/post.txt")
-      == "No. 85 (7 × 7): 52 steps\nCard 1: ends 51 steps from OUT\nPerfect: 0 of 1\n"
-  })
-}
+// --- Taking out a gate ---
 
 const warning = "alleys: No. 85 (7 × 7, open 1,7,S) is still 52 steps, so the old key is perfect\n"
 
@@ -312,30 +410,6 @@ test "with a gate out, the marks are the new town's" with scenarios {
   })
 }
 
-// This week's walk is the key to No. 85 with the gate at 6,3,S out.
-fn two_weeks() -> Text {
-  "This week: {changed(key_85, [("3W 2S 5E", "W 2S 3E")])}\nLast week: {key_85}\n"
-}
-
-test "the marks say which town they're for, even if there are none" with scenarios {
-  set_time_limit(120s)
-  marks = """
-    No. 85 (7 × 7): 52 steps
-    This week: blocked at step 45 by a moon gate
-    Last week: perfect, 52 steps
-    Perfect: 1 of 2
-
-    """
-  with_tool(() => {
-    write_file("post.txt", two_weeks())
-    expect run_command("85 -s small --mark post.txt") == CommandResult { stdout: marks }
-
-    write_file("empty.txt", "")
-    expect run_command("85 -s small --open 7,3,n --mark empty.txt")
-      == CommandResult { stdout: "No. 85 (7 × 7, open 6,3,S): 48 steps\nPerfect: 0 of 0\n" }
-  })
-}
-
 test "I'm told if last week's key can win, and still get the marks" with scenarios {
   set_time_limit(120s)
   marks = """
@@ -352,31 +426,20 @@ test "I'm told if last week's key can win, and still get the marks" with scenari
   })
 }
 
-test "every output names its town and its target" with scenarios {
+test "a gate's numbers may have zeros in front" with scenarios {
   set_time_limit(120s)
-  (opening, name, target) = each(
-    ("", "No. 85 (7 × 7)", "52 steps"),
-    ("--open 6,2,w", "No. 85 (7 × 7, open 6,1,E)", "50 steps"),
-  )
-  choice = each("", "--key", "--contest", "--words", "--mark post.txt")
-  with_tool(() => {
-    write_file("post.txt", two_weeks())
-    expect run_command("85 -s small {opening} {choice} -o saved") == CommandResult {}
-    expect read_file("saved") is some(output)
-      and output.lines().any(line => line.contains(name) and line.contains(target))
-  })
-}
+  words = """
+    No. 5 (7 × 7, open 4,7,S): 40 steps
+    1. By day: 2S E
+    2. By night: 3W S E S
+    3. By day: N W 2N E N W
+    4. By night: E S E N E S E S 2E 2N 2W
+    5. By day: 2E 6S 2W
+    Perfect walks: 1
 
-test "each sheet names the gate that's out, and has the new target" with scenarios {
-  set_time_limit(120s)
-  (option, subtitle) = each(
-    ("", ">No. 85 (7 × 7, open 6,3,S) · Can you cross the town in 48 steps?<"),
-    ("--contest", ">No. 85 (7 × 7, open 6,3,S) · Can you cross the town in 48 steps?<"),
-    ("--key", ">Key to No. 85 (7 × 7, open 6,3,S) · Shortest walk: 48 steps,"),
-  )
+    """
   with_tool(() => {
-    expect run_command("85 -s small --open 6,3,S {option} -o sheet.svg") == CommandResult {}
-    expect read_file("sheet.svg") is some(sheet) and sheet.contains(subtitle)
+    expect run_command("5 -s small --open 05,007,n --words") == CommandResult { stdout: words }
   })
 }
 
@@ -409,102 +472,51 @@ test "a gate that would spoil the puzzle is refused, whatever is asked for" with
   })
 }
 
-test "an option that's given twice is named, and nothing is saved" with scenarios {
+// --- The town's name ---
+
+test "every output names its town and its target" with scenarios {
   set_time_limit(120s)
-  (option, arguments) = each(
-    ("--mark", "-s small --mark old.svg --mark tue.txt -o old.svg"),
-    ("--mark", "--mark tue.txt --mark=tue.txt"),
-    ("--open", "-s small --open 6,3,S --words --open 6,1,E"),
-    ("--open", "-s small --open=6,3,S --open 6,3,S"),
-    ("--size", "-s small --size large -o old.svg"),
-    ("--size", "-s medium -smedium"),
-    ("--size", "-s small --size small"),
-    ("--out", "--out old.svg -o new.svg"),
-    ("--out", "-o old.svg -ko old.svg"),
+  (opening, name, target) = each(
+    ("", "No. 85 (7 × 7)", "52 steps"),
+    ("--open 6,2,w", "No. 85 (7 × 7, open 6,1,E)", "50 steps"),
+  )
+  choice = each("", "--key", "--contest", "--words", "--mark post.txt")
+  with_tool(() => {
+    write_file("post.txt", two_weeks())
+    expect run_command("85 -s small {opening} {choice} -o saved") == CommandResult {}
+    expect read_file("saved") is some(output)
+      and output.lines().any(line => line.contains(name) and line.contains(target))
+  })
+}
+
+test "each sheet names the gate that's out, and has the new target" with scenarios {
+  set_time_limit(120s)
+  (option, subtitle) = each(
+    ("", ">No. 85 (7 × 7, open 6,3,S) · Can you cross the town in 48 steps?<"),
+    ("--contest", ">No. 85 (7 × 7, open 6,3,S) · Can you cross the town in 48 steps?<"),
+    ("--key", ">Key to No. 85 (7 × 7, open 6,3,S) · Shortest walk: 48 steps,"),
   )
   with_tool(() => {
-    write_file("tue.txt", "Card 2: W\n")
-    expect refusal("85 {arguments}", 2).contains("{option} was given twice")
+    expect run_command("85 -s small --open 6,3,S {option} -o sheet.svg") == CommandResult {}
+    expect read_file("sheet.svg") is some(sheet) and sheet.contains(subtitle)
   })
 }
 
-test "the key is given in words for a negative seed, and if that's asked for twice" with scenarios {
+test "the marks say which town they're for, even if there are none" with scenarios {
   set_time_limit(120s)
-  negative = """
-    No. -3 (7 × 7): 55 steps
-    1. By day: 3E 2S 2W S
-    2. By night: N 2E 2N 3W S W S W 2S E N E S
-    3. By day: 3N W S W S W S 2E S W
-    4. By night: E S 4E N W
-    5. By day: E S 6W
-    Perfect walks: 8
-
-    """
-  large = """
-    No. 4 (12 × 12): 163 steps
-    1. By day: 4E S 2W S
-    2. By night: N E 2S W S W S W N
-    3. By day: S E N E 3S W S W N W N
-    4. By night: S E S 2E 3S 3E N 2W 2N
-    5. By day: S 2W 2S 4E N W 2N 3E N
-    6. By night: S 3W N W N E 2N 2E S W 2S E N E 3N 3W N E N E N W
-    7. By day: E 2S E S 7W N W S W S W 2N E N E N 2W S W N
-    8. By night: S E N 2E S 2E S W S W N W 2S E S 2W N W N
-    9. By day: 4S E 2S W S 3E S E
-    10. By night: 2W
-    Perfect walks: 80
-
-    """
-  (arguments, words) =
-    each(("-3 -s small --words", negative), ("4 --size large --words --words", large))
-  with_tool(() => {
-    expect run_command(arguments) == CommandResult { stdout: words }
-  })
-}
-
-test "a gate's numbers may have zeros in front" with scenarios {
-  set_time_limit(120s)
-  words = """
-    No. 5 (7 × 7, open 4,7,S): 40 steps
-    1. By day: 2S E
-    2. By night: 3W S E S
-    3. By day: N W 2N E N W
-    4. By night: E S E N E S E S 2E 2N 2W
-    5. By day: 2E 6S 2W
-    Perfect walks: 1
-
-    """
-  with_tool(() => {
-    expect run_command("5 -s small --open 05,007,n --words") == CommandResult { stdout: words }
-  })
-}
-
-test "odd counts, odd labels and a long walk get their own marks" with scenarios {
-  set_time_limit(120s)
-  entries = """
-    \u{feff}Zeros: {changed(key_85, [("3W 2S 5E", "03W 2S 005E")])}
-    Nought: 00S
-    \u{1b}[AAl: {key_85} S
-    \u{feff}Bo: S
-    Mon 10:30 Ann: {key_85}
-    From: Wes
-    Pacing: {"SN".repeat(600)} {key_85}
-
-    """
   marks = """
     No. 85 (7 × 7): 52 steps
-    Zeros: perfect, 52 steps
-    Line 2: can't be read
-    \u{fffd}[AAl: perfect, 52 steps
-    \u{feff}Bo: ends 51 steps from OUT
-    Line 5: can't be read
-    From: blocked at step 1 by a moon gate
-    Pacing: 1252 steps, 1200 too many, astray at step 2
-    Perfect: 2 of 7
+    This week: blocked at step 45 by a moon gate
+    Last week: perfect, 52 steps
+    Perfect: 1 of 2
 
     """
   with_tool(() => {
-    write_file("odd.txt", entries)
-    expect run_command("85 -s small --mark odd.txt") == CommandResult { stdout: marks }
+    write_file("post.txt", two_weeks())
+    expect run_command("85 -s small --mark post.txt") == CommandResult { stdout: marks }
+
+    write_file("empty.txt", "")
+    expect run_command("85 -s small --open 7,3,n --mark empty.txt")
+      == CommandResult { stdout: "No. 85 (7 × 7, open 6,3,S): 48 steps\nPerfect: 0 of 0\n" }
   })
 }
