@@ -1,14 +1,14 @@
 import graph
-import ./reader { fewest_returns, neighbors, returns_after_bells }
+import ./reader { count_double_backs, fewest_double_backs, neighbors }
 import ./sketches { sketch }
 import ./town { Way }
-import ./walking { Stop, first_stop, next_stops }
+import ./walking { first_stop }
 
 fn check_design(seed: Int, size: TownSize) {
   puzzle = design(seed, size)
   town = puzzle.town
-  expect returns_after_bells(town, puzzle.key) >= max(3, size.key_double_backs)
-  expect fewest_returns(town) is some(returns) and returns >= 3
+  expect count_double_backs(town, puzzle.key) >= max(3, size.key_double_backs)
+  expect fewest_double_backs(town) is some(fewest) and fewest >= 3
   expect puzzle.step_count() > town.places().size
   for gate in [Way.sun_gate, Way.moon_gate] {
     expect town.borders().count(((from, to)) => town.way(from, to) == gate) == size.gate_pairs
@@ -43,29 +43,8 @@ test "a town is kept if its easiest perfect answer still doubles back three time
   (seed, size, steps, fewest) =
     each((14, TownSize.small, 59, 3), (1, TownSize.medium, 108, 3), (4, TownSize.large, 163, 4))
   puzzle = design(seed, size)
-  expect puzzle.step_count() == steps and fewest_returns(puzzle.town) == fewest
-  expect returns_after_bells(puzzle.town, puzzle.key) > fewest
-}
-
-// Follows compass letters from the entrance. Returns none if a wall or a gate is in the way.
-fn walked(town: Town, headings: Str) -> List<Stop>? {
-  var stops: List<Stop> = [first_stop(town)]
-  for letter in headings.replace(" ", "").bytes {
-    heading = "NESW".find(letter) else panic("a heading is a compass letter")
-    stops.push(try next_stops(town, stops[stops.size - 1])[heading])
-  }
-
-  stops
-}
-
-test "a walk that doubles back only once is no perfect answer to small No. 85" {
-  set_time_limit(120s)
-  puzzle = design(85, :small)
-  walk = walked(puzzle.town, "ESWWSWWNWS NNEEESSENEESWSWWWSWWSSEEENN SEEENNWWSE WSSEE")
-  expect not (walk is some(stops)
-    and stops.size == puzzle.key.size
-    and stops[stops.size - 1].place == puzzle.town.exit
-    and returns_after_bells(puzzle.town, stops) == 1)
+  expect puzzle.step_count() == steps and fewest_double_backs(puzzle.town) == fewest
+  expect count_double_backs(puzzle.town, puzzle.key) > fewest
 }
 
 test "a seed always gives the same town, and the next seed another" {

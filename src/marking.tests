@@ -40,7 +40,7 @@ test "any other walk is judged by where it ends, and at what hour" {
   expect marked("2E S W E S") == :too_long(6, 2, 4)
 }
 
-// A slow model, from the ticket's words. It holds a walk up against the list of perfect ones.
+// A slow model of the marks in README.md. It holds a walk up against the list of perfect ones.
 fn marked_by_hand(town: Town, headings: [Heading]) -> Mark {
   var walk: List<Stop> = [first_stop(town)]
   for i, heading in headings {

@@ -1,6 +1,6 @@
 import ./designer { design }
 import ./gates { find_gate }
-import ./reader { perfect_answers, repeats_an_alley, returns_after_bells }
+import ./reader { count_double_backs, perfect_answers, repeats_an_alley }
 import ./solver { shortest_crossing }
 
 test "each gate of a town is taken out, unless a slow model finds that it spoils the puzzle" {
@@ -14,12 +14,12 @@ test "each gate of a town is taken out, unless a slow model finds that it spoils
     town.set_way(from, to, :open)
     answers = perfect_answers(town)
     keys = answers.filter(walk => {
-      returns_after_bells(town, walk) >= size.key_double_backs and not repeats_an_alley(walk)
+      count_double_backs(town, walk) >= size.key_double_backs and not repeats_an_alley(walk)
     })
 
     if shortest_crossing(town, :avoided) is not none {
       expect take_out(first, gate, size) fails :needs_no_bell
-    } else if answers.any(walk => returns_after_bells(town, walk) < 3) {
+    } else if answers.any(walk => count_double_backs(town, walk) < 3) {
       expect take_out(first, gate, size) fails :has_easy_answer
     } else if keys.is_empty() {
       expect take_out(first, gate, size) fails :has_no_key
@@ -43,8 +43,8 @@ test "the walk may have fewer steps than the town has squares" {
 test "a tie is the key if the solver's walk doubles back too seldom" {
   set_time_limit(120s)
   puzzle = opened(2, :medium, "1,3,S")
-  expect returns_after_bells(puzzle.town, Puzzle.of(puzzle.town, puzzle.seed).key) == 3
-  expect returns_after_bells(puzzle.town, puzzle.key) == 4
+  expect count_double_backs(puzzle.town, Puzzle.of(puzzle.town, puzzle.seed).key) == 3
+  expect count_double_backs(puzzle.town, puzzle.key) == 4
 }
 
 test "a tie is the key if the solver's walk would hide its own line" {

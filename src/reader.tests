@@ -37,20 +37,20 @@ pub fn neighbors(town: Town, stop: Stop) -> List<Stop> {
 
 // Counts, straight from the stops, the rings after which the walk takes three alleys or more that
 // it has taken before.
-pub fn returns_after_bells(town: Town, stops: [Stop]) -> Int {
+pub fn count_double_backs(town: Town, stops: [Stop]) -> Int {
   places = stops.map(stop => stop.place)
-  var returns = 0, old_alleys = 0
+  var double_backs = 0, old_alleys = 0
   for i in 1..places.size {
     ends = [places[i - 1], places[i]]
     if any j in 1..i { ends.has(places[j - 1]) and ends.has(places[j]) } {
       old_alleys += 1
-      if old_alleys == 3 { returns += 1 }
+      if old_alleys == 3 { double_backs += 1 }
     }
 
     if town.has_bell(places[i]) { old_alleys = 0 }
   }
 
-  returns
+  double_backs
 }
 
 // Whether the walk takes some alley twice at the same hour, in either direction.
@@ -64,6 +64,6 @@ pub fn repeats_an_alley(stops: [Stop]) -> Bool {
 }
 
 // Returns none if the town can't be crossed.
-pub fn fewest_returns(town: Town) -> Int? {
-  perfect_answers(town).map(walk => returns_after_bells(town, walk)).min()
+pub fn fewest_double_backs(town: Town) -> Int? {
+  perfect_answers(town).map(walk => count_double_backs(town, walk)).min()
 }

@@ -1,6 +1,6 @@
 import random
 import ./layout { clear_of_towers, lay_out }
-import ./reader { fewest_returns, perfect_answers, repeats_an_alley, returns_after_bells }
+import ./reader { count_double_backs, fewest_double_backs, perfect_answers, repeats_an_alley }
 import ./sketches { sketch }
 import ./town { Way }
 
@@ -16,8 +16,8 @@ test "a loop is an easy way back from a bell" {
       |   |
     . .-.-B
     """)
-  expect perfect_answers(town).map(walk => returns_after_bells(town, walk)).sorted() == [0, 0, 1, 1]
-  expect find_crossing(town, 7, :easy(1)) is some(walk) and returns_after_bells(town, walk) == 0
+  expect perfect_answers(town).map(walk => count_double_backs(town, walk)).sorted() == [0, 0, 1, 1]
+  expect find_crossing(town, 7, :easy(1)) is some(walk) and count_double_backs(town, walk) == 0
 }
 
 test "an easy walk is found whichever hour it ends at" {
@@ -32,7 +32,7 @@ test "an easy walk is found whichever hour it ends at" {
     | |
     .-{corner}
     """)
-  expect perfect_answers(town).map(walk => returns_after_bells(town, walk)).has(1)
+  expect perfect_answers(town).map(walk => count_double_backs(town, walk)).has(1)
   expect find_crossing(town, 7, :easy(1))?.last()?.hour == hour
 }
 
@@ -54,17 +54,17 @@ test "matches a slow model, in towns with scattered gates" (seed: Int) {
       town.set_way(from, to, [Way.open, :open, :open, :sun_gate, :moon_gate][rng.below(5)])
     }
 
-    fewest = fewest_returns(town) else continue
+    fewest = fewest_double_backs(town) else continue
     answers = perfect_answers(town)
     steps = answers[0].size - 1
     expect find_crossing(town, steps, :easy(fewest)) is none
     expect find_crossing(town, steps, :easy(fewest + 1)) is some(walk)
       and answers.has(walk)
-      and returns_after_bells(town, walk) == fewest
+      and count_double_backs(town, walk) == fewest
 
     drawable = answers.filter(answer => not repeats_an_alley(answer))
     for enough in fewest..=fewest + 1 {
-      keys = drawable.filter(answer => returns_after_bells(town, answer) >= enough)
+      keys = drawable.filter(answer => count_double_backs(town, answer) >= enough)
       found = find_crossing(town, steps, :key(enough))
       expect if found is some(key) { keys.has(key) } else { keys.is_empty() }
     }
