@@ -3,16 +3,14 @@
 Usage: mark_entries.py [FIRST_SEED LAST_SEED]"""
 import os
 import random
-import sys
 import tempfile
 from functools import cache
 
-from picture import draw, run
-from printed_town import HEADINGS, LETTERS, SOUTH, Town, in_letters, with_counts
+from printed_town import HEADING_OF, HEADINGS, LETTERS, SOUTH, Town, in_letters, with_counts
+from program import draw, run, title_and_key, towns_to_check
 
 ENTRIES = 10_000
 MAX_ADDED_SECONDS = 2
-HEADING_OF = {letter: heading for heading, letter in LETTERS.items()}
 
 
 class Judge:
@@ -65,7 +63,7 @@ def marked(seed, size, lines, *options):
         file.flush()
         start = os.times().children_user
         report = run(seed, "--size", size, *options, "--mark", file.name)
-        return report.decode().splitlines(), os.times().children_user - start
+        return report.splitlines(), os.times().children_user - start
 
 
 def check(seed, size, *options):
@@ -75,7 +73,7 @@ def check(seed, size, *options):
     perfect = sum(mark.startswith("perfect") for mark in marks)
     lines = [f"{i}: {rng.choice([str.lower, with_counts])(walk)}".encode() for i, walk in enumerate(walks)]
     report, seconds = marked(seed, size, lines, *options)
-    title = run(seed, "--size", size, *options, "--words").decode().splitlines()[0]
+    title, _ = title_and_key(seed, "--size", size, *options)
     expected = [title, *(f"{i}: {mark}" for i, mark in enumerate(marks)), f"Perfect: {perfect} of {ENTRIES}"]
     for line, expected_line in zip(report, expected, strict=True):
         assert line == expected_line, f"{line}, but should be {expected_line}"
@@ -84,8 +82,7 @@ def check(seed, size, *options):
 
 
 def check_huge_entries():
-    _, *stretches, _ = run(85, "--size", "small", "--words").splitlines()
-    key = b"".join(stretch.split(b":")[1] for stretch in stretches)
+    key = title_and_key(85, "--size", "small")[1].encode()
     lines = [
         b"Pacing: " + b"SN" * 5_000_000 + key,
         b"Bumping: " + b"99N" * 3_000_000,
@@ -106,11 +103,9 @@ def check_huge_entries():
     ]
 
 
-first, last = map(int, sys.argv[1:] or [1, 2])
-for seed in range(first, last + 1):
-    for size in ("small", "medium", "large"):
-        print(f"checking seed {seed}, {size}", flush=True)
-        check(seed, size)
+for seed, size in towns_to_check(default_seeds=(1, 2)):
+    print(f"checking seed {seed}, {size}", flush=True)
+    check(seed, size)
 check(85, "small", "--open", "6,3,S")
 check(4, "large", "--open", "10,8,W")
 check_huge_entries()

@@ -3,9 +3,7 @@
 It drops class names, and refuses any markup that it can't paint. It gives every line round ends,
 and leaves out dashed lines, so nothing that matters may rest on those."""
 import math
-import os
 import re
-import subprocess
 from collections import defaultdict, namedtuple
 from xml.etree import ElementTree
 
@@ -22,14 +20,6 @@ KNOWN_ATTRIBUTES = set(
     font-weight text-anchor""".split()
 )
 CELL = 40
-
-
-def run(*arguments):
-    return subprocess.check_output([os.environ["PROGRAM"], *map(str, arguments)])
-
-
-def draw(*arguments):
-    return Picture(run(*arguments))
 
 
 class Picture:

@@ -19,6 +19,7 @@ LEGEND_WORDS = [words for entry in MEANINGS.items() for words in entry]
 # Squares are numbered by complex numbers too, as column + row * 1j.
 NORTH, EAST, SOUTH, WEST = HEADINGS = -1j, 1, 1j, -1
 LETTERS = dict(zip(HEADINGS, "NESW"))
+HEADING_OF = {letter: heading for heading, letter in LETTERS.items()}
 
 
 def in_letters(squares):

@@ -1,7 +1,7 @@
 #!/usr/bin/env python3
 """Checks what the built program's contest sheets add to their puzzles."""
-from picture import draw
 from printed_town import DARK, EAST, LIGHT, NORTH, SOUTH, WEST, label_of
+from program import SIZES, draw
 
 NOTE = (
     "To enter, write down your walk from the dot at IN. "
@@ -42,5 +42,5 @@ def additions(seed, size):
 
 
 # What's the same for every town can't give away a key.
-first, *others = [additions(seed, size) for seed in (1, 85) for size in ("small", "medium", "large")]
+first, *others = [additions(seed, size) for seed in (1, 85) for size in SIZES]
 assert all(other == first for other in others), "the compass or the note depends on the town"

@@ -1,13 +1,12 @@
 #!/usr/bin/env python3
 """Follows the built program's keys through their puzzles, from what a reader sees in gray.
 Usage: read_key.py [FIRST_SEED LAST_SEED]"""
-import sys
 from itertools import groupby
 
-from picture import distance_to_edge, draw, place, ring, run
+from picture import distance_to_edge, place, ring
 from printed_town import DARK, LEGEND_WORDS, LIGHT, Town, find_signs, in_letters, label_of, with_counts
+from program import SIZES, draw, run, town_name, towns_to_check
 
-DOUBLE_BACKS = {"small": 3, "medium": 4, "large": 6}
 SIGN_REACH = {"Sun gate": 18.5, "Moon gate": 14.5, "Bell tower": 28}
 LANE_WIDTH = 11
 
@@ -160,10 +159,9 @@ def check(seed, size, gate=None):
     stretches = follow(key, town)
     steps = sum(length for _, length, _ in stretches)
     double_backs = sum(retraced >= 3 for _, _, retraced in stretches)
-    assert steps == town.fewest_steps(may_ring=True) and double_backs >= DOUBLE_BACKS[size]
+    assert steps == town.fewest_steps(may_ring=True) and double_backs >= SIZES[size].key_double_backs
 
-    opening = f", open {gate}" if gate else ""
-    name = f"No. {seed} ({town.side} × {town.side}{opening})"
+    name = town_name(seed, town.side, gate)
     words = [
         "Alleys That Change at Dusk",
         f"Key to {name}",
@@ -185,11 +183,9 @@ def check(seed, size, gate=None):
         squares = key.squares[key.line_numbered(number, hour)]
         in_words.append(f"{number}. By {hour}: {with_counts(in_letters(squares))}")
     in_words.append(f"Perfect walks: {len(town.shortest_walks())}")
-    assert run(*arguments, "--words").decode().splitlines() == in_words
+    assert run(*arguments, "--words").splitlines() == in_words
 
 
-first, last = map(int, sys.argv[1:] or [1, 3])
-cases = [(seed, size) for seed in range(first, last + 1) for size in DOUBLE_BACKS]
-for case in cases + GATED_KEYS + OPENED:
+for case in towns_to_check(default_seeds=(1, 3)) + GATED_KEYS + OPENED:
     print("checking seed", *case, flush=True)
     check(*case)

@@ -1,9 +1,8 @@
 #!/usr/bin/env python3
 """Compares the built program's puzzles with and without --open, from what a reader sees in gray."""
-from picture import draw
-from printed_town import LETTERS, Town
+from printed_town import HEADING_OF, Town
+from program import draw, town_name
 
-HEADING_OF = {letter: heading for heading, letter in LETTERS.items()}
 BAR_REACH = 26  # A gate's bar spans an alley that's 40 wide, and its sign is smaller.
 
 
@@ -23,8 +22,7 @@ def check(seed, size, gate, name):
 
     steps = after.fewest_steps(may_ring=True)
     words = [label.text for label in before.picture.labels]
-    words[1] = f"No. {seed} ({after.side} × {after.side}, open {name})"
-    words[1] += f" · Can you cross the town in {steps} steps?"
+    words[1] = f"{town_name(seed, after.side, name)} · Can you cross the town in {steps} steps?"
     assert [label.text for label in after.picture.labels] == words
 
     assert after.fewest_steps(may_ring=False) is None, "the town needs no bell"

@@ -1,14 +1,10 @@
 #!/usr/bin/env python3
 """Solves the built program's puzzles from what a reader sees in gray.
 Usage: read_puzzle.py [FIRST_SEED LAST_SEED]"""
-import sys
 from pathlib import Path
 
-from picture import draw
 from printed_town import LEGEND_WORDS, Town
-
-# The side, the towers and the gates of each kind, as README.md gives them.
-SIZES = {"small": (7, 5, 10), "medium": (9, 7, 17), "large": (12, 10, 30)}
+from program import SIZES, draw, town_name, towns_to_check
 
 # These are the rules that `Town.fewest_steps` and src/walking.stet follow.
 RULES = (
@@ -21,16 +17,16 @@ RULES = (
 def check(seed, size):
     puzzle = draw(seed, "--size", size)
     town = Town(puzzle)
-    side, towers, gates = SIZES[size]
+    side, towers, gate_pairs, _ = SIZES[size]
     assert town.side == side and len(town.bells) == towers
     suns, moons = len(town.signs["Sun gate"]), len(town.signs["Moon gate"])
-    assert suns == moons == gates, f"the map shows {suns} suns and {moons} moons"
+    assert suns == moons == gate_pairs, f"the map shows {suns} suns and {moons} moons"
     assert town.fewest_steps(may_ring=False) is None, "the town needs no bell"
     fewest = min(map(town.double_backs, town.shortest_walks()))
     assert fewest >= 3, f"a shortest walk doubles back only {fewest} times"
 
     steps = town.fewest_steps(may_ring=True)
-    subtitle = f"No. {seed} ({side} × {side}) · Can you cross the town in {steps} steps?"
+    subtitle = f"{town_name(seed, side)} · Can you cross the town in {steps} steps?"
     words = ["Alleys That Change at Dusk", subtitle, "IN", "OUT", *LEGEND_WORDS, RULES]
     printed = " ".join(label.text for label in puzzle.labels)
     assert printed == " ".join(words), printed
@@ -41,8 +37,6 @@ def check(seed, size):
         assert town.sketch() == (Path(__file__).parent / f"towns/{size}-1.txt").read_text()
 
 
-first, last = map(int, sys.argv[1:] or [1, 3])
-for seed in range(first, last + 1):
-    for size in SIZES:
-        print(f"checking seed {seed}, {size}", flush=True)
-        check(seed, size)
+for seed, size in towns_to_check(default_seeds=(1, 3)):
+    print(f"checking seed {seed}, {size}", flush=True)
+    check(seed, size)

@@ -5,7 +5,7 @@ The SVG only names its fonts. Where they're missing, Linux falls back on DejaVu 
 a quarter wider than Liberation Serif, so the words are measured in that."""
 from collections import namedtuple
 
-from picture import draw
+from program import draw
 
 # In hundredths of the font's size, rounded up, for the wider of the upright and the italic letter.
 LETTERS_BY_WIDTH = {

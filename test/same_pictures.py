@@ -6,15 +6,15 @@ Each line of the list has a size, a seed, and the fingerprints of its puzzle and
 Usage: same_pictures.py [LIST]"""
 import hashlib
 import os
-import subprocess
 import sys
 from concurrent.futures import ThreadPoolExecutor
 from pathlib import Path
 
+from program import run
+
 
 def fingerprint(*arguments):
-    picture = subprocess.check_output([os.environ["PROGRAM"], *arguments])
-    return hashlib.sha256(picture).hexdigest()[:12]
+    return hashlib.sha256(run(*arguments).encode()).hexdigest()[:12]
 
 
 def as_drawn(line):
