@@ -181,7 +181,7 @@ puzzle is returned that fails them.
   entries of 10 MB. The file and all its marks have to fit in memory, with about twice its longest
   entry to spare. A file in UTF-16 needs about three times its size.
 - The words fit on the page, for seeds of every length, with and without `--open`. The reader's
-  machine picks the font, so test/read_words.py measures them in a wide one, DejaVu Serif. A still
+  machine picks the font, so test/text_fits.py measures them in a wide one, DejaVu Serif. A still
   wider font may not fit.
 - Sun and moon gates differ without color: one is light and spiky, and the other dark and round.
 - A seed yields a puzzle, and the same town as it always has. test/towns/ has a whole town of each

@@ -23,7 +23,7 @@ def additions(seed, size):
     assert contest.shapes[1:shape_count] == puzzle.shapes[1:], "the contest has another map"
     assert as_printed(contest.labels[:label_count]) == as_printed(puzzle.labels)
 
-    # All that's new is below it. read_words.py checks that the words fit, and are clear of the compass.
+    # All that's new is below it. text_fits.py checks that the words fit, and are clear of the compass.
     shapes, labels = contest.shapes[shape_count:], contest.labels[label_count:]
     points = [point for shape in shapes for line in shape.outlines for point in line]
     for point in points + [label.at - 1j * label.size for label in labels]:

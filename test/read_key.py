@@ -1,6 +1,7 @@
 #!/usr/bin/env python3
 """Follows the built program's keys through their puzzles, from what a reader sees in gray.
 Usage: read_key.py [FIRST_SEED LAST_SEED]"""
+from collections import namedtuple
 from itertools import groupby
 
 from picture import distance_to_edge, place, ring
@@ -9,6 +10,8 @@ from program import SIZES, draw, run, town_name, towns_to_check
 
 SIGN_REACH = {"Sun gate": 18.5, "Moon gate": 14.5, "Bell tower": 28}
 LANE_WIDTH = 11
+
+Stretch = namedtuple("Stretch", "hour steps retraced squares")
 
 # Each has a stretch with a gate at every second step, which leaves little room for an arrow.
 GATED_KEYS = [(14, "small"), (852, "small")]
@@ -127,7 +130,7 @@ class Key:
 
 
 def follow(key, town):
-    """Walks the numbered lines by the rules. Returns each one's hour, steps and retraced steps."""
+    """Walks the numbered lines by the rules. Returns a Stretch for each."""
     here, hour, lanes, stretches = town.entrance, "day", {}, []
     assert len(key.numbers) == len(key.lines)
     for number in range(1, len(key.lines) + 1):
@@ -145,45 +148,61 @@ def follow(key, town):
             retraced += len(earlier) > 0
             earlier.append(middle)
         assert key.hour_of_line(line, spots) == hour, f"stretch {number} doesn't look like {hour}"
-        stretches.append((hour, len(squares) - 1, retraced))
+        stretches.append(Stretch(hour, len(squares) - 1, retraced, squares))
         here, hour = squares[-1], "night" if hour == "day" else "day"
     assert here == town.exit
     return stretches
 
 
+def count_steps(stretches):
+    return sum(stretch.steps for stretch in stretches)
+
+
+def count_double_backs(stretches):
+    return sum(stretch.retraced >= 3 for stretch in stretches)
+
+
+def check_walk(stretches, town, size):
+    assert count_steps(stretches) == town.fewest_steps(may_ring=True)
+    assert count_double_backs(stretches) >= SIZES[size].key_double_backs
+
+
+def check_page_text(key, stretches, name):
+    picture, steps = key.picture, count_steps(stretches)
+    listed = [f"{stretch.steps} steps by {stretch.hour}" for stretch in stretches]
+    expected = [
+        "Alleys That Change at Dusk",
+        f"Key to {name}",
+        f"· Shortest walk: {steps} steps, doubling back {count_double_backs(stretches)} times",
+        "IN OUT",
+        *LEGEND_WORDS,
+        *(f"{number} {text}" for number, text in enumerate(listed, 1)),
+    ]
+    printed = " ".join(label.text for label in picture.labels if label not in key.numbers)
+    assert printed == " ".join(expected), printed
+    assert all(picture.is_legible(label) for label in picture.labels), "some words can't be read"
+    for label, stretch, text in zip(key.listed_numbers, stretches, listed, strict=True):
+        beside = min(picture.labels, key=lambda other: abs(other.at - label.at - 20))
+        assert beside.text == text, f"{label.text} is beside {beside.text}"
+        assert key.hour_of_number(label) == stretch.hour, f"the list has {label.text} in the wrong shade"
+
+
+def check_key_in_words(words, stretches, town, name):
+    expected = [f"{name}: {count_steps(stretches)} steps"]
+    for number, stretch in enumerate(stretches, 1):
+        expected.append(f"{number}. By {stretch.hour}: {with_counts(in_letters(stretch.squares))}")
+    expected.append(f"Perfect walks: {len(town.shortest_walks())}")
+    assert words.splitlines() == expected
+
+
 def check(seed, size, gate=None):
     arguments = [seed, "--size", size, *(["--open", gate] if gate else [])]
     town = Town(draw(*arguments))
-    picture = draw(*arguments, "--key")
-    key = Key(picture, town)
-    stretches = follow(key, town)
-    steps = sum(length for _, length, _ in stretches)
-    double_backs = sum(retraced >= 3 for _, _, retraced in stretches)
-    assert steps == town.fewest_steps(may_ring=True) and double_backs >= SIZES[size].key_double_backs
-
-    name = town_name(seed, town.side, gate)
-    words = [
-        "Alleys That Change at Dusk",
-        f"Key to {name}",
-        f"· Shortest walk: {steps} steps, doubling back {double_backs} times",
-        "IN OUT",
-        *LEGEND_WORDS,
-        *(f"{i + 1} {length} steps by {hour}" for i, (hour, length, _) in enumerate(stretches)),
-    ]
-    printed = " ".join(label.text for label in picture.labels if label not in key.numbers)
-    assert printed == " ".join(words), printed
-    assert all(picture.is_legible(label) for label in picture.labels), "some words can't be read"
-    for label, (hour, length, _) in zip(key.listed_numbers, stretches, strict=True):
-        beside = min(picture.labels, key=lambda other: abs(other.at - label.at - 20))
-        assert beside.text == f"{length} steps by {hour}", f"{label.text} is beside {beside.text}"
-        assert key.hour_of_number(label) == hour, f"the list has {label.text} in the wrong shade"
-
-    in_words = [f"{name}: {steps} steps"]
-    for number, (hour, _, _) in enumerate(stretches, 1):
-        squares = key.squares[key.line_numbered(number, hour)]
-        in_words.append(f"{number}. By {hour}: {with_counts(in_letters(squares))}")
-    in_words.append(f"Perfect walks: {len(town.shortest_walks())}")
-    assert run(*arguments, "--words").splitlines() == in_words
+    key = Key(draw(*arguments, "--key"), town)
+    stretches, name = follow(key, town), town_name(seed, town.side, gate)
+    check_walk(stretches, town, size)
+    check_page_text(key, stretches, name)
+    check_key_in_words(run(*arguments, "--words"), stretches, town, name)
 
 
 for case in towns_to_check(default_seeds=(1, 3)) + GATED_KEYS + OPENED:

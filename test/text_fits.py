@@ -1,5 +1,5 @@
 #!/usr/bin/env python3
-"""Checks that the built program's words fit, in whichever font the reader's machine has.
+"""Checks that the words on the built program's sheets fit, in whichever font the reader's machine has.
 
 The SVG only names its fonts. Where they're missing, Linux falls back on DejaVu Serif, which is about
 a quarter wider than Liberation Serif, so the words are measured in that."""
@@ -57,16 +57,35 @@ def faults(picture):
             yield f"runs into a shape: {text}"
 
 
-# Seeds of every length, and the longest of all in each size.
-cases = [(10**digits - 1, "small") for digits in range(1, 19)]
-cases += [(-(2**63), size) for size in ("small", "medium", "large")]
+# Seeds of every length, and the longest of all in each size, each with a gate that can be taken out.
+# The last has the longest kind of name.
+TOWNS = [
+    (10**1 - 1, "small", "1,4,E"),
+    (10**2 - 1, "small", "1,3,E"),
+    (10**3 - 1, "small", "1,5,S"),
+    (10**4 - 1, "small", "1,7,S"),
+    (10**5 - 1, "small", "1,3,E"),
+    (10**6 - 1, "small", "1,4,S"),
+    (10**7 - 1, "small", "1,4,E"),
+    (10**8 - 1, "small", "1,2,E"),
+    (10**9 - 1, "small", "1,1,S"),
+    (10**10 - 1, "small", "2,2,E"),
+    (10**11 - 1, "small", "1,1,S"),
+    (10**12 - 1, "small", "2,4,E"),
+    (10**13 - 1, "small", "1,3,E"),
+    (10**14 - 1, "small", "1,4,E"),
+    (10**15 - 1, "small", "1,4,E"),
+    (10**16 - 1, "small", "1,5,S"),
+    (10**17 - 1, "small", "1,1,S"),
+    (10**18 - 1, "small", "1,2,E"),
+    (-(2**63), "small", "1,2,S"),
+    (-(2**63), "medium", "1,1,E"),
+    (-(2**63), "large", "11,11,E"),
+]
 
-# A gate that can be taken out of each of those towns. The last has the longest kind of name.
-gates = """1,4,E 1,3,E 1,5,S 1,7,S 1,3,E 1,4,S 1,4,E 1,2,E 1,1,S 2,2,E 1,1,S 2,4,E 1,3,E 1,4,E 1,4,E
-    1,5,S 1,1,S 1,2,E 1,2,S 1,1,E 11,11,E""".split()
 found = [
     f"seed {seed}, {size}: {fault}"
-    for (seed, size), gate in zip(cases, gates, strict=True)
+    for seed, size, gate in TOWNS
     for opening in ([], ["--open", gate])
     for options in ([], ["--key"], ["--contest"])
     for fault in faults(draw(seed, "--size", size, *opening, *options))
