@@ -201,5 +201,5 @@ puzzle is returned that fails them.
 | layout, designer | Laying out alleys, and moving gates until the puzzle is good |
 | gates, opening | `--open`: a gate's name, and the puzzle without that gate |
 | moves, distances, marking, entries, words | The contest: a written walk, the way out from each stop, the marks, and the key in words |
-| lines | The lines of a file of entries, in any of its encodings |
+| lines, blanks | The lines of a file of entries, in any of its encodings, and the spacing in them |
 | plan, palette, scenery, symbols, lanes, sheet | The pictures |

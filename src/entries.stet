@@ -1,13 +1,12 @@
 // Marks a file of readers' entries. It's read as bytes, so that a line that isn't UTF-8 can't spoil
 // the others.
+import ./blanks { trim_blanks }
 import ./distances { Distances }
 import ./lines { each_line }
 import ./marking { Mark, mark }
-import ./moves { Move, no_break_space, read_moves }
+import ./moves { Move, read_moves }
 import ./puzzle { Puzzle }
 import ./town { Way }
-
-const blanks = ascii_set(" \t")
 
 data Entry { label: Text, moves: List<Move> }
 
@@ -37,16 +36,6 @@ fn read_entry(line: [u8]) -> Entry? {
   if label.is_empty() { return none }
   moves = try read_moves(try after)
   Entry { label: printable(label), moves }
-}
-
-// A no-break space is two bytes, and either may be part of another character.
-fn trim_blanks(text: [u8]) -> [u8] {
-  var rest = text.trim_chars(blanks)
-  while (rest.strip_prefix(no_break_space) else rest.strip_suffix(no_break_space)) is some(inner) {
-    rest = inner.trim_chars(blanks)
-  }
-
-  rest
 }
 
 // A label mustn't be able to make a terminal redraw or garble the marks of other entries.

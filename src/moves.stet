@@ -1,4 +1,5 @@
 // How a reader writes a walk, such as "S E 2S W".
+import ./blanks { trim_start }
 import ./town { Place }
 
 // North is up the page, where the rows have lower numbers.
@@ -12,7 +13,6 @@ pub table Heading | letter: Char | columns: Int | rows: Int {
 const max_count = 99
 const digits = ascii_set("0123456789")
 const separators = ascii_set(" \t,.")
-pub const no_break_space = "\u{a0}"
 
 // A byte keeps the moves of a very long entry small.
 pub type Count = u8 where 1 <= it <= max_count
@@ -62,25 +62,16 @@ fn Move.text(self) -> Text {
 // Returns none if the walk has a stray character, or a count that's out of range or has no letter
 // directly after it.
 pub fn read_moves(walk: [u8]) -> List<Move>? {
-  var moves = List<Move>(), at = skip_separators(walk, 0)
-  while at < walk.size {
-    letter_at = walk.skip(at, digits)
-    count = if letter_at == at { 1 } else { try walk[at..letter_at].parse_digits(10) }
-    heading = try Heading.of_letter(try walk.get(letter_at))
+  var moves = List<Move>(), rest = trim_start(walk, separators)
+  while not rest.is_empty() {
+    letter_at = rest.skip(0, digits)
+    count = if letter_at == 0 { 1 } else { try rest[..letter_at].parse_digits(10) }
+    heading = try Heading.of_letter(try rest.get(letter_at))
     moves.push(Move { count: try Count.of(count), heading })
-    at = skip_separators(walk, letter_at + 1)
+    rest = trim_start(rest[letter_at + 1..], separators)
   }
 
   moves
-}
-
-fn skip_separators(walk: [u8], from: Int) -> Int {
-  var at = walk.skip(from, separators)
-  while walk[at..].starts_with(no_break_space) {
-    at = walk.skip(at + no_break_space.size, separators)
-  }
-
-  at
 }
 
 pub fn Heading.of_letter(letter: u8) -> Heading? {
