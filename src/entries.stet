@@ -58,6 +58,7 @@ fn describe(verdict: Mark) -> Text {
   }
 }
 
+// A mark's numbers have no commas, so this can't use `with_noun`, which writes "2,003 steps".
 fn in_steps(count: Int) -> Text {
   if count == 1 { "1 step" } else { "{count} steps" }
 }

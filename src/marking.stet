@@ -1,7 +1,7 @@
 // Follows a reader's walk through a town, and judges it.
 import ./distances { Distances, is_distance }
 import ./moves { Heading, Move, spelled_out }
-import ./town { Place, Town, Way, max_side }
+import ./town { Place, Town, Way, place_at }
 import ./walking {
   Stop, first_stop, is_crossing, is_finish, is_shortest_crossing, is_step, is_walk, step,
 }
@@ -71,8 +71,8 @@ fn Walker.try_step(edit self, distances: Distances, heading: Heading) {
 }
 
 fn way_toward(town: Town, from: Place, column: Int, row: Int) -> Way {
-  if not (0 <= column < max_side and 0 <= row < max_side) { return :wall }
-  town.way(from, Place { column, row })
+  to = place_at(column, row) else return :wall
+  town.way(from, to)
 }
 
 fn Walker.verdict(self, distances: Distances) -> Mark {

@@ -29,6 +29,12 @@ pub fn Town.new(side: Side, entrance: Place, exit: Place) -> Town {
   Town { side, entrance, exit, squares: [[Square {}; max_side]; max_side] }
 }
 
+// Returns none past the edge of the largest map. In a smaller town, `Town.way` walls off the rest.
+pub fn place_at(column: Int, row: Int) -> Place? {
+  if not (0 <= column < max_side and 0 <= row < max_side) { return none }
+  Place { column, row }
+}
+
 pub fn Place.is_within(self, side: Side) -> Bool { @column < side and @row < side }
 
 // The number of steps between two places, if there were no walls.

@@ -1,6 +1,6 @@
 // The rules of walking. The spec functions give them in the words that are printed under the
 // puzzle, and the solver is proved against those.
-import ./town { Place, Town, Way, max_side }
+import ./town { Place, Town, Way, place_at }
 
 pub type Hour = day | night
 
@@ -90,8 +90,7 @@ pub fn next_stops(town: Town, from: Stop) -> [Stop?; 4] {
 
 // Returns none if the way is shut, or there's no such square beside `from`.
 pub fn step(town: Town, from: Stop, column: Int, row: Int) -> Stop? {
-  if not (0 <= column < max_side and 0 <= row < max_side) { return none }
-  place = Place { column, row }
+  place = try place_at(column, row)
   if not lets_through(town.way(from.place, place), from.hour) { return none }
   Stop { place, hour: if town.has_bell(place) { from.hour.other() } else { from.hour } }
 }
