@@ -195,7 +195,7 @@ puzzle is returned that fails them.
 
 | In src/ | What |
 |-|-|
-| town, walking | The map, and the rules of walking it |
+| town, walking | The map and its compass, and the rules of walking it |
 | solver, puzzle | The search over place and hour, and a town that it accepts, with its key and its name |
 | route, ties, quality | Measuring a walk and those that tie with it, and what makes a puzzle good |
 | layout, designer | Laying out alleys, and moving gates until the puzzle is good |

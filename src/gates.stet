@@ -1,7 +1,6 @@
 // How a gate is named, such as "6,3,S": by a square's row and column, which count from 1, and the
 // side of that square.
-import ./moves { Heading }
-import ./town { Place, Town, is_border }
+import ./town { Heading, Place, Town, is_border }
 
 // The squares on either side of a gate, with the northern or western one first.
 pub data Gate { from: Place, to: Place }

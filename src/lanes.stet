@@ -2,7 +2,7 @@
 // one side of an alley that it shares with the other hour.
 import markup
 import ./palette { daylight, ink, midnight, paper }
-import ./plan { Plan, Point, coordinates, heading, middle, pitch }
+import ./plan { Plan, Point, coordinates, middle, pitch, unit_offset }
 import ./route { Route, Step, Stretch, is_unbroken, never_overlaps, share_an_alley }
 import ./symbols { placed }
 import ./town { Town }
@@ -44,7 +44,7 @@ fn Run.departure(self) -> Point { @start - @forward.scale(curve_reach) }
 fn Run.arrival(self) -> Point { @end + @forward.scale(curve_reach) }
 
 fn run_of(step: Step, steps: [Step]) -> Run {
-  forward = heading(step.from, step.to)
+  forward = unit_offset(step.from, step.to)
   right = Point { x: -forward.y, y: forward.x }
   aside = right.scale(match lane_of(step, steps) {
     :center => 0.0

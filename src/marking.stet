@@ -1,7 +1,7 @@
 // Follows a reader's walk through a town, and judges it.
 import ./distances { Distances, is_distance }
-import ./moves { Heading, Move, spelled_out }
-import ./town { Place, Town, Way, place_at }
+import ./moves { Move, spelled_out }
+import ./town { Heading, Place, Town, Way, place_at }
 import ./walking {
   Stop, first_stop, is_crossing, is_finish, is_shortest_crossing, is_step, is_walk, step,
 }

@@ -1,14 +1,6 @@
 // How a reader writes a walk, such as "S E 2S W".
 import ./blanks { trim_start }
-import ./town { Place }
-
-// North is up the page, where the rows have lower numbers.
-pub table Heading | letter: Char | columns: Int | rows: Int {
-  north           | 'N'          | 0            | -1
-  east            | 'E'          | 1            | 0
-  south           | 'S'          | 0            | 1
-  west            | 'W'          | -1           | 0
-}
+import ./town { Heading }
 
 const max_count = 99
 const digits = ascii_set("0123456789")
@@ -23,16 +15,6 @@ pub data Move { count: Count, heading: Heading }
 // The steps that these moves stand for.
 pub spec fn spelled_out(moves: [Move]) -> [Heading] {
   moves.flat_map(move => List.filled(move.count, move.heading))
-}
-
-pub fn Heading.leads(self, from: Place, to: Place) -> Bool {
-  to.column == from.column + @columns and to.row == from.row + @rows
-}
-
-pub fn Heading.between(from: Place, to: Place) -> Heading {
-  claim result.leads(from, to)
-
-  Heading.all.first_where(heading => heading.leads(from, to)) else panic("a step is to a neighbor")
 }
 
 // Gives like steps in a row a count.
@@ -72,8 +54,4 @@ pub fn read_moves(walk: [u8]) -> List<Move>? {
   }
 
   moves
-}
-
-pub fn Heading.of_letter(letter: u8) -> Heading? {
-  Heading.all.first_where(heading => heading.letter == Char(letter.upper_ascii()))
 }

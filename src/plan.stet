@@ -19,7 +19,7 @@ pub fn middle(place: Place) -> Point {
 }
 
 // An offset of length 1, from a square toward its neighbor.
-pub fn heading(from: Place, to: Place) -> Point {
+pub fn unit_offset(from: Place, to: Place) -> Point {
   Point { x: F64(to.column - from.column), y: F64(to.row - from.row) }
 }
 

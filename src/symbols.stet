@@ -2,7 +2,7 @@
 import markup
 import math { tau }
 import ./palette { daylight, ink, midnight, paper }
-import ./plan { Plan, Point, alley_width, coordinates, heading, middle }
+import ./plan { Plan, Point, alley_width, coordinates, middle, unit_offset }
 import ./town { Place, Town }
 
 // The sun is light with a spiky outline, and the moon is dark with a round one, so neither needs
@@ -77,7 +77,7 @@ pub fn draw_signs(town: Town, plan: Plan) -> Html {
 // A gate is a bar across the alley, with its sign in the middle.
 fn draw_gate(from: Place, to: Place, kind: Str, symbol: Html, plan: Plan) -> Html {
   center = middle(from).mix(middle(to), 0.5)
-  half_bar = heading(from, to).perpendicular().scale(alley_width / 2.0 + 2.0)
+  half_bar = unit_offset(from, to).perpendicular().scale(alley_width / 2.0 + 2.0)
   """
     <polyline points="{plan.points([center - half_bar, center + half_bar])}" stroke="{ink}" stroke-width="6" stroke-linecap="round"/>
     {placed(kind, plan.bend(center), symbol)}

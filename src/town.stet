@@ -8,6 +8,14 @@ pub type Coordinate = Int where 0 <= it < max_side
 // A square of the town. Row 0 is in the north, and column 0 is in the west.
 pub data Place { column: Coordinate, row: Coordinate }
 
+// North is up the page, where the rows have lower numbers.
+pub table Heading | letter: Char | columns: Int | rows: Int {
+  north           | 'N'          | 0            | -1
+  east            | 'E'          | 1            | 0
+  south           | 'S'          | 0            | 1
+  west            | 'W'          | -1           | 0
+}
+
 // What lies between two squares.
 pub type Way = wall | open | sun_gate | moon_gate
 
@@ -40,6 +48,20 @@ pub fn Place.is_within(self, side: Side) -> Bool { @column < side and @row < sid
 // The number of steps between two places, if there were no walls.
 pub fn Place.distance_to(self, other: Place) -> Int {
   (@column - other.column).abs() + (@row - other.row).abs()
+}
+
+pub fn Heading.leads(self, from: Place, to: Place) -> Bool {
+  to.column == from.column + @columns and to.row == from.row + @rows
+}
+
+pub fn Heading.between(from: Place, to: Place) -> Heading {
+  claim result.leads(from, to)
+
+  Heading.all.first_where(heading => heading.leads(from, to)) else panic("a step is to a neighbor")
+}
+
+pub fn Heading.of_letter(letter: u8) -> Heading? {
+  Heading.all.first_where(heading => heading.letter == Char(letter.upper_ascii()))
 }
 
 // Lists the squares in reading order.

@@ -1,9 +1,10 @@
 // The key in words, with a line for each stretch that its picture numbers.
 import ./distances { Distances }
 import ./marking { is_all_of, mark, perfect_means_shortest }
-import ./moves { Heading, Move, gather_moves, spelled_out, write_moves }
+import ./moves { Move, gather_moves, spelled_out, write_moves }
 import ./puzzle { Puzzle }
 import ./route { Route, Step, joined }
+import ./town { Heading }
 
 pub fn key_in_words(puzzle: Puzzle) -> Text {
   route = Route.of(puzzle.key)
