@@ -38,7 +38,7 @@ pub fn design(seed: Int, size: TownSize) -> Puzzle {
 }
 
 fn is_good_enough(puzzle: Puzzle, size: TownSize) -> Bool {
-  Route.of(puzzle.key).will_do_as_key(size.key_double_backs)
+  Route.of(puzzle.key).will_do_as_key(size.double_backs)
     and puzzle.step_count() > puzzle.town.side * puzzle.town.side
     and find_easy_answer(puzzle) is none
 }

@@ -7,7 +7,7 @@ import ./walking { first_stop }
 fn check_design(seed: Int, size: TownSize) {
   puzzle = design(seed, size)
   town = puzzle.town
-  expect count_double_backs(town, puzzle.key) >= max(3, size.key_double_backs)
+  expect count_double_backs(town, puzzle.key) >= max(3, size.double_backs)
   expect fewest_double_backs(town) is some(fewest) and fewest >= 3
   expect puzzle.step_count() > town.places().size
   for gate in [Way.sun_gate, Way.moon_gate] {

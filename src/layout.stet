@@ -3,13 +3,11 @@ import random { Rng }
 import ./town { Place, Side, Town, Way }
 
 // `loops` is the number of alleys beyond those that it takes to join up the squares. `gate_pairs`
-// is the number of sun gates, and also of moon gates. The key doubles back at least
-// `key_double_backs` times.
-pub table TownSize | side: Side | loops: Int | bells: Int | gate_pairs: Int
-    | key_double_backs: Int {
-  small  | 7  | 10 | 5  | 10 | 3
-  medium | 9  | 17 | 7  | 17 | 4
-  large  | 12 | 30 | 10 | 30 | 6
+// is the number of sun gates, and also of moon gates. `double_backs` is the fewest for a key.
+pub table TownSize | side: Side | loops: Int | bells: Int | gate_pairs: Int | double_backs: Int {
+  small            | 7          | 10         | 5          | 10              | 3
+  medium           | 9          | 17         | 7          | 17              | 4
+  large            | 12         | 30         | 10         | 30              | 6
 }
 
 // Towers stand this many steps from each other, and from the entrance and the exit.

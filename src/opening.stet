@@ -28,7 +28,7 @@ pub fn take_out(first: Puzzle, gate: Gate, size: TownSize) -> Puzzle {
 
   claim if fails Refusal.has_no_key {
     every walk: [Stop] {
-      if is_shortest_crossing(opened, walk) { not will_do_as_key(walk, size.key_double_backs) }
+      if is_shortest_crossing(opened, walk) { not will_do_as_key(walk, size.double_backs) }
     }
   }
 
@@ -40,10 +40,10 @@ pub fn take_out(first: Puzzle, gate: Gate, size: TownSize) -> Puzzle {
   }
 
   if find_easy_answer(puzzle) is not none { fail Refusal.has_easy_answer }
-  if Route.of(puzzle.key).will_do_as_key(size.key_double_backs) { return puzzle }
+  if Route.of(puzzle.key).will_do_as_key(size.double_backs) { return puzzle }
 
   // The solver's walk won't do, but one that ties with it may.
-  tie = find_crossing(puzzle.town, puzzle.step_count(), :key(size.key_double_backs))
+  tie = find_crossing(puzzle.town, puzzle.step_count(), :key(size.double_backs))
   puzzle.with_key(tie else fail Refusal.has_no_key)
 }
 
@@ -79,6 +79,6 @@ pub fn Refusal.reason(self, size: TownSize) -> LogLine {
     :needs_no_bell => "the town could be crossed without ringing a bell"
     :has_easy_answer => "a shortest walk would double back fewer than {tie_double_backs} times"
     :has_no_key =>
-      "the key would double back fewer than {size.key_double_backs} times, or hide its own line"
+      "the key would double back fewer than {size.double_backs} times, or hide its own line"
   }
 }

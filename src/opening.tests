@@ -14,7 +14,7 @@ test "each gate of a town is taken out, unless a slow model finds that it spoils
     town.set_way(from, to, :open)
     answers = perfect_answers(town)
     keys = answers.filter(walk => {
-      count_double_backs(town, walk) >= size.key_double_backs and not repeats_an_alley(walk)
+      count_double_backs(town, walk) >= size.double_backs and not repeats_an_alley(walk)
     })
 
     if shortest_crossing(town, :avoided) is not none {

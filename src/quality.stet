@@ -8,11 +8,11 @@ import ./town { Town }
 import ./walking { Stop, is_shortest_crossing }
 
 // Every walk that ties with the key has to double back this often, whatever the town's size. The
-// key's own number is `TownSize.key_double_backs`.
+// key's own number is `TownSize.double_backs`.
 pub const tie_double_backs = 3
 
 pub spec fn is_good(puzzle: Puzzle, size: TownSize) -> Bool {
-  will_do_as_key(puzzle.key, size.key_double_backs) and not has_easy_answer(puzzle.town)
+  will_do_as_key(puzzle.key, size.double_backs) and not has_easy_answer(puzzle.town)
 }
 
 // A reader can cross the town in the fewest steps, and double back fewer than three times. The 3 is
